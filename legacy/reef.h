@@ -41,4 +41,12 @@ const char *reef_open(struct reef_schedule *schedule, const uint8_t *image, size
 /* The level that the lamp gives to one of the schedule's colors in one minute of the day. */
 uint16_t reef_level(const struct reef_schedule *schedule, unsigned color, unsigned minute);
 
+/* The older packer. It samples the day at evenly spaced times, starting at midnight, and dims any
+ * sample whose colors add up to more than `limit`. It knows nothing about darkness.
+ *
+ * `levels` has REEF_DAY_MINUTES levels for each color in turn. `colors` and `points` are at least
+ * 1, and `image` has room for REEF_IMAGE_SIZE(colors, points) bytes. */
+void reef_pack(uint8_t *image, const uint16_t *levels, uint8_t colors, uint8_t points,
+               uint32_t limit);
+
 #endif

@@ -1,6 +1,6 @@
 // Answers the port in legacy.stet by calling the older C code in legacy/.
 // files: legacy
-// cc: -Ilegacy legacy/reef_play.c
+// cc: -Ilegacy legacy/reef_pack.c legacy/reef_play.c
 #include "reef.h"
 #include "stet.h"
 
@@ -16,4 +16,11 @@ static StetOutcome legacy_play(Bytes image, StetOutcome ok(U16List result)) {
     }
   }
   return ok(levels);
+}
+
+static Bytes legacy_pack(U16Slice levels, uint8_t colors, uint8_t points, uint32_t limit) {
+  size_t size = REEF_IMAGE_SIZE(colors, points);
+  uint8_t *image = stet_allocate(size);
+  reef_pack(image, levels.data, colors, points, limit);
+  return (Bytes){.data = image, .size = size};
 }

@@ -62,3 +62,26 @@ test "an image with a flipped bit, or one that's cut short, is refused" {
     }
   }
 }
+
+test "the older packer samples at evenly spaced times" {
+  rising = List.filled_by(day_minutes, minute => Level(minute / 2))
+  steady = List.filled(day_minutes, Level(7))
+  expect pack([rising, steady], 3, 2000) == image_of(2, 3, [0, 0, 7, 480, 240, 7, 960, 480, 7])
+}
+
+test "the older packer dims a sample that's over the limit" {
+  bright = List.filled(day_minutes, Level(900))
+  dim = List.filled(day_minutes, Level(300))
+  expect pack([bright, dim], 1, 1200) == image_of(2, 1, [0, 900, 300])
+  expect pack([bright, dim], 1, 601) == image_of(2, 1, [0, 450, 150])
+}
+
+test "the older packer leaks light into the darkness before dawn" {
+  curve = List.filled_by(day_minutes, minute => Level(if 420 <= minute < 1140 { 600 } else { 0 }))
+  expect curve[400] == 0 and play(pack([curve], 4, 1000))[0][400] == 66
+}
+
+test "the reader accepts the largest image" {
+  day: Day = List.filled_by(255, _ => day.Curve(List.filled(day_minutes, Level(1000))))
+  expect play(pack(day, 255, 255_000)) == day
+}
