@@ -1,5 +1,7 @@
 // These tests call the real C code.
 
+import ./day { Curve }
+
 fn crc(bytes: [u8]) -> u16 {
   var sum: u16 = 0xffff
   for byte in bytes {
@@ -82,6 +84,6 @@ test "the older packer leaks light into the darkness before dawn" {
 }
 
 test "the reader accepts the largest image" {
-  day: Day = List.filled_by(255, _ => day.Curve(List.filled(day_minutes, Level(1000))))
+  day: Day = List.filled_by(255, _ => Curve(List.filled(day_minutes, Level(1000))))
   expect play(pack(day, 255, 255_000)) == day
 }
