@@ -1,0 +1,55 @@
+// What the search aims for: the design, dimmed to the limit, and how much an error matters in each
+// minute.
+
+import ./day { Brightness, Day, Level, Minute, after, day_minutes }
+import ./schedule { Point, dim_to_limit }
+
+// Losing 2% of moonlight is a small error, but it loses the moon. So where a color stays below 10%
+// for an hour each way, its errors count as if it peaked at 10%, up to ten times their size.
+const dim_level = 100
+const dim_minutes = 60
+const max_weight = 10.0
+
+pub data Aim { level: Level, weight: F64, is_dark: Bool }
+
+pub data Target {
+  colors: List<List<Aim>>,  // for each color, an aim for each minute
+  limit: Brightness,
+}
+
+pub fn Target.of(wanted: Day, limit: Brightness) -> Target {
+  reachable = dimmed_day(wanted, limit)
+  colors = List.filled_by(wanted.size, color => List.filled_by(day_minutes, minute => Aim {
+    level: reachable[color][minute],
+    weight: weight_at(reachable[color], minute),
+    is_dark: wanted[color][minute] == 0,
+  }))
+
+  Target { colors, limit }
+}
+
+// The point that has the target's own levels.
+pub fn Target.point_at(self, minute: Minute) -> Point {
+  Point { minute, levels: @colors.map(aims => aims[minute].level) }
+}
+
+// The design, with its colors dimmed in each minute where they add up to more than the limit.
+pub fn dimmed_day(wanted: Day, limit: Brightness) -> Day {
+  var dimmed = copy wanted
+  for minute in 0..day_minutes {
+    for color, level in dim_to_limit(wanted.map(curve => curve[minute]), limit) {
+      dimmed[color][minute] = level
+    }
+  }
+
+  dimmed
+}
+
+fn weight_at(curve: [Level], minute: Minute) -> F64 {
+  var nearby_peak = 1
+  for offset in -dim_minutes..=dim_minutes {
+    nearby_peak = max(nearby_peak, curve[after(minute, offset)])
+  }
+
+  (F64(dim_level) / F64(nearby_peak)).clamp(1.0, max_weight)
+}
