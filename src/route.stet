@@ -1,37 +1,32 @@
-// Chooses the times of the points.
+// Chooses where the points go.
 //
 // A tolerance puts a corridor around each color's curve. A fade between two minutes is allowed if
 // every color stays in its corridor, and a route is a chain of such fades that goes once round the
-// clock. The tolerance is narrowed for as long as there's a route with few enough points.
+// clock. The tolerance is widened until there's a route with few enough points.
 
-import ./day { Level, Minute, PointCount, Span, after, day_minutes, full_level }
+import ./day { Level, Minute, PointCount, Span, after, day_minutes }
+import ./schedule { Point }
 import ./target { Aim, Target }
 
 // A route is a loop, so it has to be tried from several starts. More than this many gains little.
 const max_starts = 32
 
-// The levels that a color may have in one minute. `low` is negative if there's room to spare.
+// The levels that a color may have in one minute, and the one that a point there would give it.
 type Corridor { low: Int, level: Level, high: Int }
 
-// Returns at most `budget` different minutes, in order.
-pub fn choose_times(target: Target, budget: PointCount) -> List<Minute> {
-  // With the widest tolerance, every color may stay off all day, which takes one point.
-  var best: List<Minute> = [0], low = 0, high = full_level
-  while low < high {
-    tolerance = (low + high) / 2
-    times = route_within(target, tolerance)
-    if times.size <= budget {
-      best = times
-      high = tolerance
-    } else {
-      low = tolerance + 1
-    }
+// Returns at most `budget` points, in order of time.
+pub fn choose(target: Target, budget: PointCount) -> List<Point> {
+  // A wider tolerance sometimes needs more points, so a binary search could miss an exact fit. This
+  // ends, since at 100% every color may stay off all day, which takes one point.
+  var tolerance = 0
+  loop {
+    points = route_within(target, tolerance)
+    if points.size <= budget { return points }
+    tolerance += 1 + tolerance / 8
   }
-
-  best.sorted()
 }
 
-fn route_within(target: Target, tolerance: Int) -> List<Minute> {
+fn route_within(target: Target, tolerance: Int) -> List<Point> {
   corridors = target.colors.map(aims => aims.map(aim => corridor_around(aim, tolerance)))
   fades = List.filled_by(day_minutes, start => allowed_fades(corridors, start))
 
@@ -46,22 +41,24 @@ fn route_within(target: Target, tolerance: Int) -> List<Minute> {
     if times.size < best.size { best = times }
   }
 
-  best
+  best.sorted().map(minute => Point { minute, levels: corridors.map(color => color[minute].level) })
 }
 
 fn corridor_around(aim: Aim, tolerance: Int) -> Corridor {
   slack = (F64(tolerance) / aim.weight).ceil().to_int() else panic("a weight is at least 1")
+  low = aim.level - slack
   high = if aim.is_dark { 0 } else { aim.level + slack }
-  Corridor { low: aim.level - slack, level: aim.level, high }
+
+  // A point turns a color off wherever it may. Colors whose darkness ends at slightly different
+  // times can then share one point.
+  Corridor { low, level: if low <= 0 { 0 } else { aim.level }, high }
 }
 
-// The spans of the fades that may begin at `start`, shortest first. Each color either fades
-// straight between its target levels, or is off throughout, as it has to be next to darkness.
+// The spans of the fades that may begin at `start`, shortest first.
 fn allowed_fades(corridors: [List<Corridor>], start: Minute) -> List<Span> {
   var is_allowed = List.filled(day_minutes + 1, true)
   for color in corridors {
     first = color[start]
-    var can_be_off = first.low <= 0
 
     // The slopes that have stayed in the corridor so far. The controller rounds down, so a fade
     // only leaves at the top when it reaches high + 1.
@@ -70,8 +67,6 @@ fn allowed_fades(corridors: [List<Corridor>], start: Minute) -> List<Span> {
       here = color[after(start, span)]
       min_slope = max(min_slope, F64(here.low - first.level) / F64(span))
       too_steep = min(too_steep, F64(here.high + 1 - first.level) / F64(span))
-      can_be_off = can_be_off and here.low <= 0
-      if can_be_off { continue }
       if min_slope >= too_steep {
         is_allowed.truncate(span)
         break

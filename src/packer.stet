@@ -1,0 +1,49 @@
+// The new packer. A search proposes points, and the controller's own reader has the last word.
+
+import ./audit { Audit }
+import ./day { Day }
+import ./design { Design }
+import ./image
+import ./legacy
+import ./route
+import ./schedule { Point }
+import ./target { Target }
+
+// An image, and what the controller's reader makes of it.
+pub data Playback { image: List<u8>, played: Day, audit: Audit }
+
+// The reader didn't play what the packer planned. That's a bug in one of them.
+pub data FailedCheck { reason: Text }
+
+pub fn choose_points(design: Design) -> List<Point> {
+  target = Target.of(design.curves, design.limit)
+  proposed = route.choose(target, design.points)
+  schedule.make_safe(design.curves, design.limit, proposed)
+}
+
+// Encodes the points, plays the whole day back, and fails unless every minute keeps the rules.
+pub fn checked(design: Design, points: [Point]) -> Playback {
+  if points.size > design.points { fail FailedCheck { reason: "it has too many points" } }
+
+  playback = play_back(design, image.encode(points))
+  if playback.audit.leak_minutes > 0 { fail FailedCheck { reason: "it lights a dark minute" } }
+  if playback.audit.peak > design.limit { fail FailedCheck { reason: "it passes the limit" } }
+  if not schedule.is_played_by(points, playback.played) {
+    fail FailedCheck { reason: "it doesn't fade from point to point" }
+  }
+
+  playback
+}
+
+// What the older packer makes of the same design. It's only for comparing, so it may break the
+// rules.
+pub fn older(design: Design) -> Playback {
+  play_back(design, legacy.pack(design.curves, design.points, design.limit))
+}
+
+fn play_back(design: Design, take bytes: List<u8>) -> Playback {
+  played = legacy.play(bytes) catch e { fail FailedCheck { reason: e.reason } }
+  if played.size != design.curves.size { fail FailedCheck { reason: "it has the wrong colors" } }
+  audit = Audit.of(design.curves, played)
+  Playback { image: bytes, played, audit }
+}

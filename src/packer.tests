@@ -1,0 +1,111 @@
+import ./day { Level, Minute, clock_text, percent_text }
+import ./design
+import ./legacy { BadImage, Legacy }
+
+const reef_bytes: [u8] = embed "../examples/reef.txt"
+
+fn reef() -> Design { design.parse(reef_bytes.utf8_lossy()) }
+
+fn packed(wanted: Design) -> Playback { checked(wanted, choose_points(wanted)) }
+
+test "on the example, the new packer beats the older one, keeps the dark and keeps the moon" {
+  new = packed(reef())
+  previous = older(reef())
+  expect new.audit.worst.error * 3 < previous.audit.worst.error * 2
+  expect new.audit.leak_minutes == 0 and previous.audit.leak_minutes > 0
+  expect new.played[4][1430] >= 10
+}
+
+test "straight fades that fit in the points are played exactly" {
+  colors = "color a\n6:47 0\n9:03 77.7\n21:11 0\ncolor b\n6:47 0.9\n9:03 3\n21:11 41"
+  expect packed(design.parse("points 3\nlimit 100\n{colors}")).audit.worst.error == 0
+}
+
+test "with too few points, darkness wins" {
+  playback = packed(design.parse("points 2\nlimit 100\ncolor a\n8:00 0\n12:00 90\n16:00 0"))
+  expect playback.audit.worst.error == 900 and playback.audit.peak == 0
+}
+
+test "a design that's over the limit is played at the limit" {
+  playback = packed(design.parse("points 4\nlimit 90\ncolor a\n0:00 100\ncolor b\n0:00 50"))
+  expect playback.played[0].all(level => level == 600)
+  expect playback.played[1].all(level => level == 300)
+}
+
+test "points that break a rule are refused" {
+  wanted = design.parse("points 3\nlimit 50\ncolor a\n8:00 0\n12:00 50\n16:00 0")
+  dawn = Point { minute: 480, levels: [0] }
+  noon = Point { minute: 720, levels: [500] }
+  dusk = Point { minute: 960, levels: [0] }
+  expect checked(wanted, [dawn, noon, dusk]).audit.worst.error == 0
+
+  expect checked(wanted, [dawn, noon, dusk, Point { ..dusk, minute: 961 }]) fails FailedCheck {
+    reason: "it has too many points",
+  }
+
+  expect checked(wanted, [dawn, noon, Point { ..dusk, levels: [1] }]) fails FailedCheck {
+    reason: "it lights a dark minute",
+  }
+
+  expect checked(wanted, [dawn, Point { ..noon, levels: [501] }, dusk]) fails FailedCheck {
+    reason: "it passes the limit",
+  }
+
+  expect checked(wanted, [noon, dawn, dusk]) fails FailedCheck { reason: "times out of order" }
+}
+
+test "a reader that jumps at midnight is caught" {
+  wanted = design.parse("points 1\nlimit 100\ncolor a\n12:00 50")
+  Legacy.play.answer_next(List.filled_by(1440, minute => u16(if minute == 0 { 0 } else { 500 })))
+  expect packed(wanted) fails FailedCheck { reason: "it doesn't fade from point to point" }
+}
+
+// Darkness and moonlight are cases of their own, so that generated designs often have them.
+type Light = dark | moon | lit(Level)
+type Key { minute: Minute, light: Light, is_smooth: Bool }
+type Budget = Int where 1 <= it <= 20
+type Limit = Int where 0 <= it <= 3000
+
+fn color_text(name: Str, first: Key, others: [Key]) -> Text {
+  var keys = [first] + others, text = "color {name}\n"
+  keys.sort_by(key => key.minute)
+  keys.dedup_by(key => key.minute)
+  for key in keys {
+    level = match key.light {
+      :dark => 0
+      :moon => 15
+      :lit(tenths) => tenths
+    }
+
+    shape = if key.is_smooth { "smooth" } else { "" }
+    text.add("{clock_text(key.minute)} {percent_text(level)} {shape}\n")
+  }
+
+  text
+}
+
+test "any design is packed within the rules" (
+  colors: [(Key, List<Key>); 3],
+  points: Budget,
+  limit: Limit,
+) {
+  set_time_limit(120s)
+  var text = "points {points}\nlimit {percent_text(limit)}\n"
+  for index, (first, others) in colors { text.add(color_text("{index}", first, others)) }
+  wanted = design.parse(text)
+
+  // This plays the image again, and uses nothing of the audit's.
+  playback = packed(wanted)
+  played = legacy.play(playback.image)
+  var worst = 0
+  for minute in 0..1440 {
+    expect played[0][minute] + played[1][minute] + played[2][minute] <= limit
+    for color, curve in wanted.curves {
+      expect curve[minute] > 0 or played[color][minute] == 0
+      worst = max(worst, (played[color][minute] - curve[minute]).abs())
+    }
+  }
+
+  expect playback.audit.worst.error == worst
+  expect playback.image.size <= 6 + 8 * points
+}
