@@ -8,6 +8,7 @@ import ./legacy
 import ./route
 import ./schedule { Point }
 import ./target { Target }
+import ./tuner
 
 // An image, and what the controller's reader makes of it.
 pub data Playback { image: List<u8>, played: Day, audit: Audit }
@@ -17,7 +18,7 @@ pub data FailedCheck { reason: Text }
 
 pub fn choose_points(design: Design) -> List<Point> {
   target = Target.of(design.curves, design.limit)
-  proposed = route.choose(target, design.points)
+  proposed = tuner.tune(target, route.choose(target, design.points))
   schedule.make_safe(design.curves, design.limit, proposed)
 }
 

@@ -2,7 +2,7 @@
 // minute.
 
 import ./day { Brightness, Day, Level, Minute, after, day_minutes }
-import ./schedule { Point, dim_to_limit }
+import ./schedule { dim_to_limit }
 
 // Losing 2% of moonlight is a small error, but it loses the moon. So where a color stays below 10%
 // for an hour each way, its errors count as if it peaked at 10%, up to ten times their size.
@@ -11,6 +11,11 @@ const dim_minutes = 60
 const max_weight = 10.0
 
 pub data Aim { level: Level, weight: F64, is_dark: Bool }
+
+// The weighted error of playing this level. Nothing can make up for light in darkness.
+pub fn Aim.error_of(self, played: Level) -> F64 {
+  if @is_dark and played > 0 { F64.infinity() } else { F64((played - @level).abs()) * @weight }
+}
 
 pub data Target {
   colors: List<List<Aim>>,  // for each color, an aim for each minute
@@ -26,11 +31,6 @@ pub fn Target.of(wanted: Day, limit: Brightness) -> Target {
   }))
 
   Target { colors, limit }
-}
-
-// The point that has the target's own levels.
-pub fn Target.point_at(self, minute: Minute) -> Point {
-  Point { minute, levels: @colors.map(aims => aims[minute].level) }
 }
 
 // The design, with its colors dimmed in each minute where they add up to more than the limit.

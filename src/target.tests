@@ -7,8 +7,8 @@ fn target_of(text: Str) -> Target {
 
 test "the target is dimmed only in the minutes that are over the limit" {
   target = target_of("limit 90\ncolor a\n0:00 0\n12:00 100\ncolor b\n0:00 20")
-  expect target.point_at(360).levels == [500, 200]
-  expect target.point_at(720).levels == [750, 150]
+  expect target.colors.map(aims => aims[360].level) == [500, 200]
+  expect target.colors.map(aims => aims[720].level) == [750, 150]
 }
 
 test "errors in moonlight weigh more, but not those at the start of dawn" {

@@ -1,0 +1,148 @@
+// Improves a route by small moves. A route's points sit on the curves, so its fades all cut the
+// inside of each bend. Letting the points leave the curves spreads the error to both sides.
+
+import ./day { Level, Span, after, fade, full_level, span_between }
+import ./schedule { Point, next_index, previous_index }
+import ./target { Target }
+
+const level_steps = [16, -16, 4, -4, 1, -1]
+const minute_steps = [16, -16, 4, -4, 1, -1]
+
+// Tuning stops when a pass over all the points leaves this share of the cost.
+const settled_share = 0.995
+
+// More than there are minutes in all the colors together, so that no gain elsewhere can pay for
+// one minute that's over the ceiling.
+const over_ceiling_factor = 1_000_000.0
+
+type Tuner {
+  target: read Target,
+  points: List<Point>,  // in order round the clock, but one may have been moved across midnight
+  ceiling: F64,         // the route's own worst weighted error, which tuning mustn't pass
+}
+
+// Returns the points in order of time.
+pub fn tune(target: Target, take points: List<Point>) -> List<Point> {
+  var tuner = Tuner { target, points, ceiling: 0.0 }
+  for index in 0..tuner.points.size { tuner.ceiling = max(tuner.ceiling, tuner.worst_in(index).0) }
+  tuner.settle()
+  tuner.points.sorted_by(point => point.minute)
+}
+
+fn Tuner.settle(edit self) {
+  loop {
+    cost_before = @total_cost()
+    for index in 0..@points.size { @tune_point(index) }
+    if @total_cost() >= cost_before * settled_share { return }
+  }
+}
+
+fn Tuner.tune_point(edit self, index: Size) {
+  var cost = @tune_levels(index)
+  for step in minute_steps {
+    while @has_room(index, step) {
+      unmoved = copy @points[index]
+      @points[index].minute = after(unmoved.minute, step)
+      moved_cost = @tune_levels(index)
+      if moved_cost >= cost {
+        @points[index] = unmoved
+        break
+      }
+
+      cost = moved_cost
+    }
+  }
+}
+
+// Whether a point can move without reaching its neighbor.
+fn Tuner.has_room(self, index: Size, step: Int) -> Bool {
+  fade_index = if step > 0 { index } else { previous_index(index, @points.size) }
+  step.abs() < @span(fade_index)
+}
+
+// Returns the cost of the two fades that meet at the point.
+fn Tuner.tune_levels(edit self, index: Size) -> F64 {
+  var cost = 0.0
+  for color in 0..@target.colors.size { cost += @tune_level(index, color) }
+  cost
+}
+
+fn Tuner.tune_level(edit self, index: Size, color: Size) -> F64 {
+  other_colors = @points[index].levels.sum() - @points[index].levels[color]
+  var cost = @cost_around(index, color)
+  for step in level_steps {
+    loop {
+      unmoved = @points[index].levels[color]
+      level = stepped(unmoved, step)
+      if other_colors + level > @target.limit { break }
+
+      @points[index].levels[color] = level
+      moved_cost = @cost_around(index, color)
+      if moved_cost >= cost {
+        @points[index].levels[color] = unmoved
+        break
+      }
+
+      cost = moved_cost
+    }
+  }
+
+  cost
+}
+
+// Steps over 0.1%. A fade from there to 0 rounds down to darkness, so the search would leave it in
+// points that a keeper expects to read as off.
+fn stepped(level: Level, step: Int) -> Level {
+  if level + step <= 1 { 0 } else { min(level + step, full_level) }
+}
+
+fn Tuner.total_cost(self) -> F64 {
+  var cost = 0.0
+  for index in 0..@points.size {
+    for color in 0..@target.colors.size { cost += @fade_cost(index, color) }
+  }
+
+  cost
+}
+
+fn Tuner.cost_around(self, index: Size, color: Size) -> F64 {
+  @fade_cost(previous_index(index, @points.size), color) + @fade_cost(index, color)
+}
+
+// The cost of one color in the fade that starts at a point. A high power of the error is ruled by
+// the worst minutes, but unlike a maximum it still rewards a move that only helps the others.
+fn Tuner.fade_cost(self, index: Size, color: Size) -> F64 {
+  var cost = 0.0
+  @each_error(index, color, (_, error) => {
+    cost += error.powi(8) * if error > @ceiling { over_ceiling_factor } else { 1.0 }
+  })
+
+  cost
+}
+
+// The worst weighted error in the fade that starts at a point, and how far into the fade it is.
+fn Tuner.worst_in(self, index: Size) -> (F64, Int) {
+  var worst = (0.0, 0)
+  for color in 0..@target.colors.size {
+    @each_error(index, color, (elapsed, error) => {
+      if error > worst.0 { worst = (error, elapsed) }
+    })
+  }
+
+  worst
+}
+
+fn Tuner.each_error(self, index: Size, color: Size, visit: fn(Int, F64)) {
+  aims = @target.colors[color]
+  start = @points[index].minute
+  from = @points[index].levels[color]
+  to = @points[next_index(index, @points.size)].levels[color]
+  span = @span(index)
+  for elapsed in 0..span {
+    visit(elapsed, aims[after(start, elapsed)].error_of(fade(from, to, span, elapsed)))
+  }
+}
+
+fn Tuner.span(self, index: Size) -> Span {
+  span_between(@points[index].minute, @points[next_index(index, @points.size)].minute)
+}
