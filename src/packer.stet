@@ -18,7 +18,7 @@ pub data FailedCheck { reason: Text }
 
 pub fn choose_points(design: Design) -> List<Point> {
   target = Target.of(design.curves, design.limit)
-  proposed = tuner.tune(target, route.choose(target, design.points))
+  proposed = tuner.tune(target, route.choose(target, design.points), design.points)
   schedule.make_safe(design.curves, design.limit, proposed)
 }
 

@@ -1,7 +1,7 @@
 // Improves a route by small moves. A route's points sit on the curves, so its fades all cut the
 // inside of each bend. Letting the points leave the curves spreads the error to both sides.
 
-import ./day { Level, Span, after, fade, full_level, span_between }
+import ./day { Level, PointCount, Span, after, fade, full_level, span_between }
 import ./schedule { Point, next_index, previous_index }
 import ./target { Target }
 
@@ -21,10 +21,16 @@ type Tuner {
   ceiling: F64,         // the route's own worst weighted error, which tuning mustn't pass
 }
 
-// Returns the points in order of time.
-pub fn tune(target: Target, take points: List<Point>) -> List<Point> {
+// Returns the points in order of time, with more of them if that helps and the budget has room.
+// The points that it starts from have to keep the darkness, as a route's do.
+pub fn tune(target: Target, take points: List<Point>, budget: PointCount) -> List<Point> {
   var tuner = Tuner { target, points, ceiling: 0.0 }
-  for index in 0..tuner.points.size { tuner.ceiling = max(tuner.ceiling, tuner.worst_in(index).0) }
+  for index in 0..tuner.points.size {
+    tuner.ceiling = max(tuner.ceiling, tuner.worst_in(index).error)
+  }
+
+  tuner.settle()
+  while tuner.points.size < budget and tuner.add_point() {}
   tuner.settle()
   tuner.points.sorted_by(point => point.minute)
 }
@@ -35,6 +41,33 @@ fn Tuner.settle(edit self) {
     for index in 0..@points.size { @tune_point(index) }
     if @total_cost() >= cost_before * settled_share { return }
   }
+}
+
+// Splits the worst fade that gains from it, at its worst minute. Returns false if none gains.
+fn Tuner.add_point(edit self) -> Bool {
+  cost_before = @total_cost()
+  worst = List.filled_by(@points.size, index => @worst_in(index))
+  for index in List.filled_by(worst.size, index => index).sorted_by(index => -worst[index].error) {
+    if @span(index) == 1 or worst[index].error == 0.0 { continue }
+
+    unsplit = copy @points
+    @points.insert(index + 1, @point_in_fade(index, max(worst[index].elapsed, 1)))
+    for near in [index + 1, index, next_index(index + 1, @points.size)] { @tune_point(near) }
+    if @total_cost() < cost_before { return true }
+    @points = unsplit
+  }
+
+  false
+}
+
+fn Tuner.point_in_fade(self, index: Size, elapsed: Int) -> Point {
+  from = @points[index]
+  to = @points[next_index(index, @points.size)]
+  levels = List.filled_by(from.levels.size, color => {
+    fade(from.levels[color], to.levels[color], @span(index), elapsed)
+  })
+
+  Point { minute: after(from.minute, elapsed), levels }
 }
 
 fn Tuner.tune_point(edit self, index: Size) {
@@ -120,12 +153,14 @@ fn Tuner.fade_cost(self, index: Size, color: Size) -> F64 {
   cost
 }
 
-// The worst weighted error in the fade that starts at a point, and how far into the fade it is.
-fn Tuner.worst_in(self, index: Size) -> (F64, Int) {
-  var worst = (0.0, 0)
+// The worst weighted error in a fade, and how far into the fade it is.
+type Worst { error: F64, elapsed: Int }
+
+fn Tuner.worst_in(self, index: Size) -> Worst {
+  var worst = Worst { error: 0.0, elapsed: 0 }
   for color in 0..@target.colors.size {
     @each_error(index, color, (elapsed, error) => {
-      if error > worst.0 { worst = (error, elapsed) }
+      if error > worst.error { worst = Worst { error, elapsed } }
     })
   }
 

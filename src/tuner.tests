@@ -11,7 +11,7 @@ fn design_of(points: Int, limit: Int, colors: Str) -> Design {
 fn audit_of(wanted: Design, points: [Point]) -> Audit { packer.checked(wanted, points).audit }
 
 fn tuned(wanted: Design, points: [Point]) -> List<Point> {
-  tune(Target.of(wanted.curves, wanted.limit), points)
+  tune(Target.of(wanted.curves, wanted.limit), points, wanted.points)
 }
 
 fn point(minute: Int, level: Level) -> Point { Point { minute, levels: [level] } }
@@ -39,4 +39,17 @@ test "a level isn't raised past the limit, though that would follow the curve be
   wanted = design_of(3, 60, "color a\n08:00 0\n09:00 60\n17:00 60\n18:00 0")
   points = tuned(wanted, [point(480, 0), point(780, 300), point(1080, 0)])
   expect audit_of(wanted, points).peak == 600
+}
+
+test "spare points go where the error is" {
+  wanted = design_of(9, 100, arch)
+  rough = route.choose(Target.of(wanted.curves, wanted.limit), 3)
+  points = tuned(wanted, rough)
+  expect points.size == 9 and points.all(each => 480 <= each.minute <= 1080)
+  expect audit_of(wanted, points).worst.error * 3 < audit_of(wanted, rough).worst.error
+}
+
+test "an exact schedule is left alone" {
+  exact = [point(480, 0), point(780, 900), point(1080, 0)]
+  expect tuned(design_of(9, 100, "color a\n08:00 0\n13:00 90\n18:00 0"), exact) == exact
 }
