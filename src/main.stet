@@ -1,4 +1,4 @@
-// reefpack DESIGN SCHEDULE
+// reefpack DESIGN SCHEDULE [--minutes]
 //
 // Packs a design into a schedule for the lamp's controller, and compares it with the older
 // packer's.
@@ -13,6 +13,7 @@ import ./report
 data Options {
   design: cli.File,    // the colors' curves, the number of points and the limit
   schedule: cli.File,  // where to write the schedule for the controller
+  minutes: Bool,       // print every minute of both playbacks as CSV, in place of the summary
 }
 
 Options is cli.Cli { design as "DESIGN", schedule as "SCHEDULE" }
@@ -57,7 +58,13 @@ fn run(options: Options) {
   }
 
   save_schedule(options, newer.image)
-  io.write_stdout(report.summary(wanted, points, older, newer)) catch e {
+  text = if options.minutes {
+    report.minutes(wanted, older, newer)
+  } else {
+    report.summary(wanted, points, older, newer)
+  }
+
+  io.write_stdout(text) catch e {
     message = "the schedule was written, but the report is incomplete: {e}"
     fail Failure { status: :write_failed, message }
   }

@@ -37,6 +37,18 @@ test "it writes the schedule, and compares both packers" with scenarios {
   })
 }
 
+test "--minutes prints both playbacks" with scenarios {
+  with_tool(() => {
+    lines = run_command("triangle out --minutes").stdout.lines().map(line => "{line}")
+    expect lines.size == 1441
+    expect lines[0]
+      == "time,wanted blue,old blue,new blue,combined wanted,combined old,combined new"
+    expect lines[721] == "12:00,90.0,28.2,90.0,90.0,28.2,90.0"
+    expect run_command("steady out --minutes").stdout
+      .ends_with("\n23:59,100.0,60.0,60.0,50.0,30.0,30.0,150.0,90.0,90.0\n")
+  })
+}
+
 test "it says when the design was dimmed, and counts that as error" with scenarios {
   with_tool(() => {
     lines = run_command("steady out").stdout.lines().map(line => line.words().list().join(" "))

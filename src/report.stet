@@ -1,8 +1,9 @@
 // What the keeper reads: the new schedule, and how both packers did.
 
+import csv
 import unicode
 import ./audit
-import ./day { clock_text, percent_text }
+import ./day { clock_text, day_minutes, percent_text }
 import ./design { Design }
 import ./packer { Playback }
 import ./schedule { Point }
@@ -14,6 +15,31 @@ pub fn summary(design: Design, points: [Point], older: Playback, newer: Playback
   text.add("{points_table(design, points)}\n{comparison(design, older, newer)}")
   for warning in warnings(design, newer) { text.add("\n{warning}\n") }
   text
+}
+
+// A CSV with a row for each minute: what was asked for, and what each packer's schedule plays.
+pub fn minutes(design: Design, older: Playback, newer: Playback) -> Text {
+  var header: List<Text> = ["time"]
+  for name in design.names { header.append(["wanted {name}", "old {name}", "new {name}"]) }
+  header.append(["combined wanted", "combined old", "combined new"])
+
+  var writer = csv.Writer.for_programs(',', :lf)
+  writer.write_row(header)
+  days = [design.curves, older.played, newer.played]
+  for minute in 0..day_minutes {
+    writer.write_cell(clock_text(minute))
+    for color in 0..design.names.size {
+      for curves in days { writer.write_cell(percent_text(curves[color][minute])) }
+    }
+
+    for curves in days {
+      writer.write_cell(percent_text(audit.combined(curves, minute)))
+    }
+
+    writer.end_row()
+  }
+
+  writer.take_text()
 }
 
 fn points_table(design: Design, points: [Point]) -> Text {

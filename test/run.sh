@@ -1,6 +1,7 @@
 #!/bin/sh
 # Tests the output and exit codes of the built program, $PROGRAM. It runs in an empty folder.
 set -eu
+export LC_ALL=C
 
 # Runs a command, saves what it prints in the files out and err, and checks its exit code.
 expect_exit() {
@@ -25,6 +26,22 @@ expect_exit 0 "$PROGRAM" design schedule
 expect_text out 'The schedule uses 14 of 14 points, in 174 bytes.'
 test "$(wc -c < schedule)" -eq 174
 test "$(head -c 2 schedule)" = RL
+
+# Works out both worst errors from the minutes, and checks the rules in the new playback.
+reported=$(awk '/^worst error/ { print $3, $4 }' out)
+expect_exit 0 "$PROGRAM" design schedule --minutes
+found=$(awk -F, '
+  function distance(a, b) { return a > b ? a - b : b - a }
+  NR > 1 {
+    for (i = 2; i < NF - 2; i += 3) {
+      if (distance($i, $(i + 1)) > old) old = distance($i, $(i + 1))
+      if (distance($i, $(i + 2)) > new) new = distance($i, $(i + 2))
+      if ($i == 0 && $(i + 2) > 0) print "light in darkness at", $1
+    }
+    if ($NF > 250) print "over the limit at", $1
+  }
+  END { printf "%.1f%% %.1f%%", old, new }' out)
+test "$found" = "$reported" || { echo "reported $reported, but found $found"; exit 1; }
 
 # The same design always gives the same schedule.
 expect_exit 0 "$PROGRAM" design again
