@@ -1,6 +1,6 @@
 // Compares a day that was played back with the day that was asked for, minute by minute.
 
-import ./day { Brightness, Day, Level, Minute, day_minutes }
+import ./day { Brightness, Curve, Day, Level, Minute, after, day_minutes }
 
 // How far one color was from what was asked for, in one minute.
 pub data Miss { error: Level, color: Size, minute: Minute }
@@ -96,4 +96,22 @@ pub fn peak(day: Day) -> Brightness {
   var highest = combined(day, 0)
   for minute in 0..day_minutes { highest = max(highest, combined(day, minute)) }
   highest
+}
+
+// Minutes in a row, which may go on past midnight.
+pub data Stretch { first: Minute, last: Minute }
+
+// The stretches of light that were asked for and never come on at all, such as a night's moon.
+pub fn lost_stretches(wanted: Curve, played: Curve) -> List<Stretch> {
+  // Starting in darkness keeps a stretch that crosses midnight in one piece.
+  start = wanted.find(0) else 0
+  minutes = List.filled_by(day_minutes, elapsed => after(start, elapsed))
+  var lost = List<Stretch>()
+  for lit in minutes.split_where(minute => wanted[minute] == 0) {
+    if not lit.is_empty() and lit.all(minute => played[minute] == 0) {
+      lost.push(Stretch { first: lit[0], last: lit[lit.size - 1] })
+    }
+  }
+
+  lost
 }

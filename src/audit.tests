@@ -1,5 +1,3 @@
-import ./day { Curve }
-
 // A curve that's dark apart from these minutes.
 fn lit_at(minutes: [(Minute, Level)]) -> Curve {
   var curve = List.filled(day_minutes, Level(0))
@@ -35,4 +33,13 @@ test "the faintest light in one dark color is a leak, and each minute counts onc
 test "the mean error is over all colors and minutes" {
   wanted: Day = [lit_at([(1, 720)]), lit_at([])]
   expect Audit.of(wanted, [lit_at([]), lit_at([(2, 720)])]).mean_error == 0.5
+}
+
+test "a stretch of light is lost only if none of it is played" {
+  wanted = lit_at([(0, 20), (600, 500), (601, 500), (1439, 20)])
+  expect lost_stretches(wanted, lit_at([(601, 1)])) == [Stretch { first: 1439, last: 0 }]
+  expect lost_stretches(wanted, lit_at([(0, 1)])) == [Stretch { first: 600, last: 601 }]
+  expect lost_stretches(lit_at([]), lit_at([])) == []
+  expect lost_stretches(List.filled(day_minutes, Level(5)), lit_at([]))
+    == [Stretch { first: 0, last: 1439 }]
 }

@@ -61,7 +61,7 @@ test "it says when the design was dimmed, and counts that as error" with scenari
 test "it says when a color is lost" with scenarios {
   with_tool(() => {
     write_file("tight", triangle.replace("points 3", "points 2"))
-    expect run_command("tight out").stdout.contains("The color blue stays off all day.")
+    expect run_command("tight out").stdout.contains("The color blue stays off from 07:01 to 18:59.")
   })
 }
 

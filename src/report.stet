@@ -89,9 +89,9 @@ fn warnings(design: Design, newer: Playback) -> List<Text> {
   }
 
   for color, name in design.names {
-    is_wanted = design.curves[color].any(level => level > 0)
-    if is_wanted and newer.played[color].all(level => level == 0) {
-      lines.push("The color {name} stays off all day. It needs more points, or a higher limit.")
+    for lost in audit.lost_stretches(design.curves[color], newer.played[color]) {
+      when = "from {clock_text(lost.first)} to {clock_text(lost.last)}"
+      lines.push("The color {name} stays off {when}. It needs more points, or a higher limit.")
     }
   }
 
