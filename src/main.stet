@@ -9,6 +9,20 @@ import ./design
 import ./packer
 import ./report
 
+// All that's ever saved is an image that passed its playback against the design that was read.
+claim before io.save(_, bytes) {
+  any design.parse(_) returned parsed {
+    any packer.checked(wanted, _) returned playback { wanted == parsed and playback.image == bytes }
+  }
+}
+
+// Nothing is saved over the design.
+claim before io.save(path, _) {
+  any io.read_text(source, _) returned _ { io.is_same_file(source, path) returned false }
+}
+
+claim never uses files except [io.read_text, io.is_same_file, io.save]
+
 // Fits a day of light into the few time points that the lamp's controller can store.
 data Options {
   design: cli.File,    // the colors' curves, the number of points and the limit

@@ -1,7 +1,7 @@
 // The new packer. A search proposes points, and the controller's own reader has the last word.
 
 import ./audit { Audit }
-import ./day { Day }
+import ./day { Day, day_minutes }
 import ./design { Design }
 import ./image
 import ./legacy
@@ -12,6 +12,22 @@ import ./tuner
 
 // An image, and what the controller's reader makes of it.
 pub data Playback { image: List<u8>, played: Day, audit: Audit }
+
+// The worst error happens where the audit says, and no color is further off in any minute.
+spec fn is_audited(design: Design, playback: Playback) -> Bool {
+  worst = playback.audit.worst
+  playback.played.size == design.curves.size
+    and worst.color < design.curves.size
+    and worst.error
+      == (
+        playback.played[worst.color][worst.minute] - design.curves[worst.color][worst.minute]
+      ).abs()
+    and every minute in 0..day_minutes {
+      every color in 0..design.curves.size {
+        (playback.played[color][minute] - design.curves[color][minute]).abs() <= worst.error
+      }
+    }
+}
 
 // The reader didn't play what the packer planned. That's a bug in one of them.
 pub data FailedCheck { reason: Text }
@@ -24,6 +40,28 @@ pub fn choose_points(design: Design) -> List<Point> {
 
 // Encodes the points, plays the whole day back, and fails unless every minute keeps the rules.
 pub fn checked(design: Design, points: [Point]) -> Playback {
+  // The image is these points, which fit, and `played` is the reader's answer for that very image.
+  claim if succeeds {
+    points.size <= design.points and result.image == image.encode(points)
+  }
+
+  claim if succeeds { is_audited(design, result) }
+  claim if succeeds {
+    any legacy.play(bytes) returned played { bytes == result.image and played == result.played }
+  }
+
+  // Darkness stays dark, and the colors never add up to more than the limit.
+  claim if succeeds {
+    every minute in 0..day_minutes {
+      result.played.sum(curve => curve[minute]) <= design.limit
+        and every color in 0..design.curves.size {
+          if design.curves[color][minute] == 0 { result.played[color][minute] == 0 }
+        }
+    }
+  }
+
+  claim if succeeds { schedule.is_played_by(points, result.played) }
+
   if points.size > design.points { fail FailedCheck { reason: "it has too many points" } }
 
   playback = play_back(design, image.encode(points))
@@ -39,6 +77,11 @@ pub fn checked(design: Design, points: [Point]) -> Playback {
 // What the older packer makes of the same design. It's only for comparing, so it may break the
 // rules.
 pub fn older(design: Design) -> Playback {
+  claim if succeeds { is_audited(design, result) }
+  claim if succeeds {
+    any legacy.play(bytes) returned played { bytes == result.image and played == result.played }
+  }
+
   play_back(design, legacy.pack(design.curves, design.points, design.limit))
 }
 
