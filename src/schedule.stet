@@ -1,15 +1,8 @@
 // The points that the controller stores, and the rules that they have to keep.
 
-import ./day { Brightness, Curve, Day, Level, Minute, after, fade, max_points, span_between }
+import ./day { Brightness, Curve, Day, Level, Minute, after, fade, span_between }
 
 pub data Point { minute: Minute, levels: List<Level> }
-
-// Points in order of time, each with a level for every color.
-pub spec fn is_well_formed(points: [Point], colors: Int) -> Bool {
-  1 <= points.size <= max_points
-    and every point in points { point.levels.size == colors }
-    and every index in 1..points.size { points[index - 1].minute < points[index].minute }
-}
 
 // The last point fades into the first, so that the day joins up across midnight.
 pub fn next_index(index: Size, count: Size) -> Size {
@@ -24,25 +17,145 @@ pub fn previous_index(index: Size, count: Size) -> Size {
 
 // Dims all the colors in proportion if they add up to more than the limit, which keeps their mix.
 pub fn dim_to_limit(levels: [Level], limit: Brightness) -> List<Level> {
+  claim result.size == levels.size and result.sum() <= limit
+  claim if levels.sum() <= limit { result == levels }
+
   total = levels.sum()
   if total <= limit { return levels }
 
   var dimmed = List<Level>()
-  for level in levels { dimmed.push(level * limit / total) }
+  for color, level in levels {
+    invariant dimmed.sum() * total <= levels[..color].sum() * limit
+
+    dimmed.push(level * limit / total)
+  }
+
   dimmed
+}
+
+spec fn level_of(point: Point, color: Int) -> Int { point.levels.get(color) else 0 }
+
+// What the controller plays for one color, `elapsed` minutes into a fade.
+spec fn faded(from: Point, to: Point, color: Int, elapsed: Int) -> Int {
+  span = span_between(from.minute, to.minute)
+  (level_of(from, color) * (span - elapsed) + level_of(to, color) * elapsed) / span
+}
+
+spec fn keeps_color_dark(wanted: Curve, color: Int, from: Point, to: Point) -> Bool {
+  every elapsed in 0..span_between(from.minute, to.minute) {
+    if wanted[after(from.minute, elapsed)] == 0 { faded(from, to, color, elapsed) == 0 }
+  }
+}
+
+spec fn keeps_darkness(wanted: Day, from: Point, to: Point) -> Bool {
+  every color, curve in wanted { keeps_color_dark(curve, color, from, to) }
+}
+
+spec fn keeps_limit(limit: Int, from: Point, to: Point) -> Bool {
+  every elapsed in 0..span_between(from.minute, to.minute) {
+    range_list(0, from.levels.size).sum(color => faded(from, to, color, elapsed)) <= limit
+  }
+}
+
+// Rounding down is what makes it enough to keep the limit at the points. If the controller rounded
+// to the nearest level, colors that cross over could pass the limit together.
+proof fn limit_holds_between(limit: Int, from: Point, to: Point) {
+  require from.levels.size == to.levels.size, from.levels.sum() <= limit, to.levels.sum() <= limit
+  claim keeps_limit(limit, from, to)
+
+  prove every elapsed in 0..span_between(from.minute, to.minute) {
+    range_list(0, from.levels.size).sum(color => faded(from, to, color, elapsed)) <= limit
+  } by {
+    sum_of_fades(from, to, elapsed, from.levels.size)
+  }
+}
+
+// The first few colors' fades add up to no more than a fade between their totals.
+proof fn sum_of_fades(from: Point, to: Point, elapsed: Int, colors: Int) {
+  require 0 <= colors <= from.levels.size, from.levels.size == to.levels.size
+  require 0 <= elapsed <= span_between(from.minute, to.minute)
+
+  spec span = span_between(from.minute, to.minute)
+  claim range_list(0, colors).sum(color => faded(from, to, color, elapsed)) * span
+    <= from.levels[..colors].sum() * (span - elapsed) + to.levels[..colors].sum() * elapsed
+
+  if colors > 0 { sum_of_fades(from, to, elapsed, colors - 1) }
+}
+
+// A fade stays dark if it's off at both ends, or is a dimmer copy of one that stays dark.
+proof fn dimmer_stays_dark(
+  wanted: Curve,
+  color: Int,
+  from: Point,
+  to: Point,
+  dimmer_from: Point,
+  dimmer_to: Point,
+) {
+  require dimmer_from.minute == from.minute, dimmer_to.minute == to.minute
+  require level_of(dimmer_from, color) <= level_of(from, color)
+  require level_of(dimmer_to, color) <= level_of(to, color)
+  require keeps_color_dark(wanted, color, from, to)
+    or level_of(dimmer_from, color) + level_of(dimmer_to, color) == 0
+  claim keeps_color_dark(wanted, color, dimmer_from, dimmer_to)
 }
 
 // Lowers the levels of any points that a search proposes, until no fade lights a dark minute or
 // passes the limit. A color that would leak is turned off at both ends of that fade.
 pub fn make_safe(wanted: Day, limit: Brightness, proposed: [Point]) -> List<Point> {
+  require every point in proposed { point.levels.size == wanted.size }
+
+  claim result.size == proposed.size
+  claim every index, point in result {
+    next = result[next_index(index, result.size)]
+    point.minute == proposed[index].minute
+      and keeps_darkness(wanted, point, next)
+      and keeps_limit(limit, point, next)
+  }
+
+  // It doesn't get there by turning everything off: points that keep the rules are left alone.
+  claim if every index, point in proposed {
+    point.levels.sum() <= limit
+      and keeps_darkness(wanted, point, proposed[next_index(index, proposed.size)])
+  } {
+    result == proposed
+  }
+
   dimmed = proposed.map(point => Point { ..point, levels: dim_to_limit(point.levels, limit) })
-  List.filled_by(dimmed.size, index => {
+  safe = List.filled_by(dimmed.size, index => {
     previous = dimmed[previous_index(index, dimmed.size)]
     without_leaks(wanted, previous, dimmed[index], dimmed[next_index(index, dimmed.size)])
   })
+
+  prove every index in 0..safe.size {
+    keeps_limit(limit, safe[index], safe[next_index(index, safe.size)])
+  } by {
+    limit_holds_between(limit, safe[index], safe[next_index(index, safe.size)])
+  }
+
+  prove every index in 0..safe.size {
+    keeps_darkness(wanted, safe[index], safe[next_index(index, safe.size)])
+  } by {
+    spec next = next_index(index, safe.size)
+    prove previous_index(next, safe.size) == index
+    prove every color in 0..wanted.size {
+      keeps_color_dark(wanted[color], color, safe[index], safe[next])
+    } by {
+      dimmer_stays_dark(wanted[color], color, dimmed[index], dimmed[next], safe[index], safe[next])
+    }
+  }
+
+  safe
 }
 
 fn without_leaks(wanted: Day, previous: Point, point: Point, next: Point) -> Point {
+  claim result.minute == point.minute and result.levels.size == point.levels.size
+  claim result.levels.sum() <= point.levels.sum()
+  claim every color, level in result.levels {
+    stays_on = keeps_color_dark(wanted[color], color, previous, point)
+      and keeps_color_dark(wanted[color], color, point, next)
+    level == if stays_on { point.levels[color] } else { 0 }
+  }
+
   var levels = List<Level>()
   for color, level in point.levels {
     must_be_off =
@@ -54,6 +167,8 @@ fn without_leaks(wanted: Day, previous: Point, point: Point, next: Point) -> Poi
 }
 
 fn leaks(wanted: Curve, color: Size, from: Point, to: Point) -> Bool {
+  claim result == not keeps_color_dark(wanted, color, from, to)
+
   span = span_between(from.minute, to.minute)
   for elapsed in 0..span {
     is_lit = fade(from.levels[color], to.levels[color], span, elapsed) > 0
@@ -65,6 +180,14 @@ fn leaks(wanted: Curve, color: Size, from: Point, to: Point) -> Bool {
 
 // Whether a playback is exactly the fades between these points, including the one across midnight.
 pub fn is_played_by(points: [Point], played: Day) -> Bool {
+  require every point in points { point.levels.size == played.size }
+
+  claim result == every index, from in points {
+    every color, curve in played {
+      plays_fade(curve, color, from, points[next_index(index, points.size)])
+    }
+  }
+
   for index, from in points {
     to = points[next_index(index, points.size)]
     span = span_between(from.minute, to.minute)
@@ -77,4 +200,30 @@ pub fn is_played_by(points: [Point], played: Day) -> Bool {
   }
 
   true
+}
+
+spec fn plays_fade(curve: Curve, color: Int, from: Point, to: Point) -> Bool {
+  every elapsed in 0..=span_between(from.minute, to.minute) {
+    curve[after(from.minute, elapsed)] == faded(from, to, color, elapsed)
+  }
+}
+
+// There's no jump at midnight: from 23:59 to 00:00, a color moves by at most one minute's share of
+// the way from the day's last point to its first.
+pub proof fn joins_at_midnight(points: [Point], played: Day, color: Size) {
+  require points.size > 0, points[0].minute <= points[points.size - 1].minute
+  require every point in points { point.levels.size == played.size }
+  require color < played.size, is_played_by(points, played)
+
+  spec first = points[0]
+  spec last = points[points.size - 1]
+  spec span = 1440 - last.minute + first.minute
+  claim (played[color][0] - played[color][1439]).abs()
+    <= (first.levels[color] - last.levels[color]).abs().ceil_div(span)
+
+  prove plays_fade(played[color], color, last, first)
+  prove after(last.minute, 1439 - last.minute) == 1439
+    and after(last.minute, 1440 - last.minute) == 0
+  prove played[color][1439] == faded(last, first, color, 1439 - last.minute)
+  prove played[color][0] == faded(last, first, color, 1440 - last.minute)
 }
