@@ -136,7 +136,6 @@ pub fn make_safe(wanted: Day, limit: Brightness, proposed: [Point]) -> List<Poin
     keeps_darkness(wanted, safe[index], safe[next_index(index, safe.size)])
   } by {
     spec next = next_index(index, safe.size)
-    prove previous_index(next, safe.size) == index
     prove every color in 0..wanted.size {
       keeps_color_dark(wanted[color], color, safe[index], safe[next])
     } by {
@@ -221,9 +220,6 @@ pub proof fn joins_at_midnight(points: [Point], played: Day, color: Size) {
   claim (played[color][0] - played[color][1439]).abs()
     <= (first.levels[color] - last.levels[color]).abs().ceil_div(span)
 
-  prove plays_fade(played[color], color, last, first)
-  prove after(last.minute, 1439 - last.minute) == 1439
-    and after(last.minute, 1440 - last.minute) == 0
   prove played[color][1439] == faded(last, first, color, 1439 - last.minute)
   prove played[color][0] == faded(last, first, color, 1440 - last.minute)
 }
