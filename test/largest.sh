@@ -1,0 +1,27 @@
+#!/bin/sh
+# Packs the largest design: 255 colors that each give all 1440 minutes, into 255 points.
+set -eu
+export LC_ALL=C
+
+awk 'BEGIN {
+  print "points 255"
+  print "limit 20000"
+  for (color = 0; color < 255; color++) {
+    print "color", color
+    for (minute = 0; minute < 1440; minute++) {
+      level = 100 * sin((minute - 300 - color) * 3.14159 / 720)
+      printf "%02d:%02d %.1f\n", minute / 60, minute % 60, (level > 0 ? level : 0)
+    }
+  }
+}' > design
+
+"$PROGRAM" design schedule > out
+test "$(wc -c < schedule)" -le $((6 + 255 * 512))
+
+# The last column is the new packer's. Darkness begins or ends in 510 different minutes, so there the
+# points are 3 minutes apart. A color can then be 2 minutes late, which at 0.44% a minute is 0.9%.
+awk '
+  /^minutes of light in darkness/ { passed += $NF == 0 }
+  /^highest combined brightness/ { passed += $NF + 0 <= 20000 }
+  /^worst error, apart from dimming/ { passed += $NF + 0 <= 0.9 }
+  END { exit passed != 3 }' out || { tail -10 out; exit 1; }
