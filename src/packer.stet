@@ -33,6 +33,8 @@ spec fn is_audited(design: Design, playback: Playback) -> Bool {
 pub data FailedCheck { reason: Text }
 
 pub fn choose_points(design: Design) -> List<Point> {
+  claim schedule.is_safe(design.curves, design.limit, result)
+
   target = Target.of(design.curves, design.limit)
   proposed = tuner.tune(target, route.choose(target, design.points), design.points)
   schedule.make_safe(design.curves, design.limit, proposed)

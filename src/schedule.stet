@@ -57,6 +57,14 @@ spec fn keeps_limit(limit: Int, from: Point, to: Point) -> Bool {
   }
 }
 
+// No fade lights a dark minute or passes the limit, including the one across midnight.
+pub spec fn is_safe(wanted: Day, limit: Int, points: [Point]) -> Bool {
+  every index, point in points {
+    next = points[if index + 1 < points.size { index + 1 } else { 0 }]
+    keeps_darkness(wanted, point, next) and keeps_limit(limit, point, next)
+  }
+}
+
 // Rounding down is what makes it enough to keep the limit at the points. If the controller rounded
 // to the nearest level, colors that cross over could pass the limit together.
 proof fn limit_holds_between(limit: Int, from: Point, to: Point) {
@@ -105,12 +113,8 @@ pub fn make_safe(wanted: Day, limit: Brightness, proposed: [Point]) -> List<Poin
   require every point in proposed { point.levels.size == wanted.size }
 
   claim result.size == proposed.size
-  claim every index, point in result {
-    next = result[next_index(index, result.size)]
-    point.minute == proposed[index].minute
-      and keeps_darkness(wanted, point, next)
-      and keeps_limit(limit, point, next)
-  }
+  claim every index, point in result { point.minute == proposed[index].minute }
+  claim is_safe(wanted, limit, result)
 
   // It doesn't get there by turning everything off: points that keep the rules are left alone.
   claim if every index, point in proposed {
