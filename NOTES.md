@@ -21,3 +21,19 @@ SPEC.md is a brief, so these were decided without the owner.
 4. The worst error that I'm told is the one that I'd find by playing back the whole day.
 5. The schedule fits my controller: it has no more points than I said, and the old reader accepts it.
 6. A run that fails never leaves me half a schedule, and my design is never overwritten.
+
+## Other rules
+- A design's curves round down to a tenth of a percent, as the controller's fades do. So the first
+  minutes of a very gentle dawn are 0, and count as darkness.
+- Dim light is protected. Where a color stays below 10% for an hour each way, the search counts its
+  errors as if it peaked at 10%, up to ten times their size. So moonlight of 1% or more is only given
+  up when the points can't get within about 10% of the design. The report's errors aren't weighted.
+- The report warns of each stretch of light that was asked for and never comes on.
+- If the design is over the limit, the report says so, and also gives the worst error from the dimmed
+  design.
+- If several minutes tie for the worst error, the earliest is named.
+- A schedule has fewer points than are allowed if no more would help the search.
+- The same design always gives the same schedule.
+- An existing schedule is replaced. It's saved before the report is printed, so it stays if printing
+  fails.
+- Only the new packer's schedule is saved.
