@@ -37,6 +37,133 @@ test "it writes the schedule, and compares both packers" with scenarios {
   })
 }
 
+fn expect_report(text: Str, expected: Str) {
+  with_tool(() => {
+    write_file("design", text)
+    expect run_command("design out") == CommandResult { stdout: expected }
+  })
+}
+
+test "three times survive three points" with scenarios {
+  expected = """
+    The schedule uses 3 of 3 points, in 18 bytes.
+
+    time    blue
+    06:30   0.0%
+    12:30  10.0%
+    20:00   0.0%
+
+                                  old packer  new packer
+    worst error                         6.0%        0.0%
+      in                                blue           -
+      at                               12:30           -
+    mean error                         1.75%       0.00%
+    minutes of light in darkness         609           0
+    highest combined brightness         5.3%       10.0%
+
+    """
+  expect_report("points 3\nlimit 300\ncolor blue\n06:30 0\n12:30 10\n20:00 0\n", expected)
+}
+
+test "two colors that share three times survive three points" with scenarios {
+  expected = """
+    The schedule uses 3 of 3 points, in 24 bytes.
+
+    time    blue  white
+    06:30   0.0%   0.0%
+    12:30  15.0%  10.0%
+    19:00   0.0%   0.0%
+
+                                  old packer  new packer
+    worst error                         9.5%        0.0%
+      in                                blue           -
+      at                               12:28           -
+    mean error                         2.31%       0.00%
+    minutes of light in darkness         678           0
+    highest combined brightness        11.5%       25.0%
+
+    """
+  expect_report(
+    "points 3\nlimit 300\ncolor blue\n06:30 0\n12:30 15\n19:00 0\n"
+      + "color white\n06:30 0\n12:30 10\n19:00 0\n",
+    expected,
+  )
+}
+
+test "five times survive five points" with scenarios {
+  expected = """
+    The schedule uses 5 of 5 points, in 26 bytes.
+
+    time    blue
+    07:00   0.0%
+    08:00  10.0%
+    14:00  20.0%
+    18:30  10.0%
+    20:30   0.0%
+
+                                  old packer  new packer
+    worst error                         5.7%        0.0%
+      in                                blue           -
+      at                               06:59           -
+    mean error                         1.20%       0.00%
+    minutes of light in darkness         337           0
+    highest combined brightness        19.1%       20.0%
+
+    """
+  expect_report(
+    "points 5\nlimit 300\ncolor blue\n07:00 0\n08:00 10\n14:00 20\n18:30 10\n20:30 0\n",
+    expected,
+  )
+}
+
+test "colors that cross over are stored as written" with scenarios {
+  expected = """
+    The schedule uses 3 of 3 points, in 24 bytes.
+
+    time    blue  violet
+    07:00  30.0%    0.0%
+    09:30  25.0%    2.0%
+    19:00   0.0%   20.0%
+
+                                  old packer  new packer
+    worst error                         9.5%        0.0%
+      in                                blue           -
+      at                               18:58           -
+    mean error                         2.04%       0.00%
+    minutes of light in darkness          16           0
+    highest combined brightness        28.8%       30.0%
+
+    """
+  expect_report(
+    "points 3\nlimit 100\ncolor blue\n07:00 30\n09:30 25\n19:00 0\n"
+      + "color violet\n07:00 0\n09:30 2\n19:00 20\n",
+    expected,
+  )
+}
+
+test "a day that just reaches its limit is stored as written" with scenarios {
+  expected = """
+    The schedule uses 2 of 2 points, in 18 bytes.
+
+    time   blue  moon
+    02:30  5.0%  2.0%
+    12:30  0.0%  0.0%
+
+                                  old packer  new packer
+    worst error                         1.8%        0.0%
+      in                                blue           -
+      at                               02:30           -
+    mean error                         0.37%       0.00%
+    minutes of light in darkness          71           0
+    highest combined brightness         5.7%        7.0%
+
+    """
+  expect_report(
+    "points 2\nlimit 7\ncolor blue\n02:30 5\n12:30 0\ncolor moon\n02:30 2\n12:30 0\n",
+    expected,
+  )
+}
+
 test "--minutes prints both playbacks" with scenarios {
   with_tool(() => {
     lines = run_command("triangle out --minutes").stdout.lines().map(line => "{line}")
