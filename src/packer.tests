@@ -109,3 +109,41 @@ test "any design is packed within the rules" (
   expect playback.audit.worst.error == worst
   expect playback.image.size <= 6 + 8 * points
 }
+
+// Gentle fades stay on one level for minutes at a time, so dim levels are a case of their own.
+type DimLevel = Int where 0 <= it <= 100
+type Stored = off | dim(DimLevel) | bright(Level)
+type Spare = Int where 0 <= it <= 2
+
+fn Stored.level(self) -> Level {
+  match self {
+    :off => 0
+    :dim(level) => level
+    :bright(level) => level
+  }
+}
+
+test "any day that the controller can store is played exactly" (
+  first: (Minute, [Stored; 2]),
+  others: List<(Minute, [Stored; 2])>,
+  spare_points: Spare,
+  spare_limit: Spare,
+) {
+  set_time_limit(120s)
+  var stored = ([first] + others.first_items(11)).map(((minute, levels)) => {
+    Point { minute, levels: levels.map(level => level.level()) }
+  })
+
+  stored.sort_by(point => point.minute)
+  stored.dedup_by(point => point.minute)
+  brightest = stored.map(point => point.levels.sum()).max() else panic("there's a point")
+  var text = "points {stored.size + spare_points}\nlimit {percent_text(brightest + spare_limit)}\n"
+  for color in 0..2 {
+    text.add("color {color}\n")
+    for point in stored {
+      text.add("{clock_text(point.minute)} {percent_text(point.levels[color])}\n")
+    }
+  }
+
+  expect packed(design.parse(text)).played == legacy.play(image.encode(stored))
+}
