@@ -21,6 +21,8 @@ SPEC.md is a brief, so these were decided without the owner.
 4. The worst error that I'm told is the one that I'd find by playing back the whole day.
 5. The schedule fits my controller: it has no more points than I said, and the old reader accepts it.
 6. A run that fails never leaves me half a schedule, and my design is never overwritten.
+7. A day that my controller can store just as I wrote it is played exactly. So is any other day that
+   my points can play exactly within my limit.
 
 ## Other rules
 - A design's curves round down to a tenth of a percent, as the controller's fades do. So the first

@@ -8,13 +8,15 @@ import ./day { Level, Minute, PointCount, Span, after, day_minutes }
 import ./schedule { Point }
 import ./target { Aim, Target }
 
-// A route is a loop, so it has to be tried from several starts. More than this many gains little.
+// A route is a loop, so it has to be tried from several starts. Unless it's to be exact, more than
+// this many gains little.
 const max_starts = 32
 
 // The levels that a color may have in one minute, and the one that a point there would give it.
 type Corridor { low: Int, level: Level, high: Int }
 
-// Returns at most `budget` points, in order of time.
+// Returns at most `budget` points, in order of time. If any that few play the target exactly, these
+// do.
 pub fn choose(target: Target, budget: PointCount) -> List<Point> {
   // A wider tolerance sometimes needs more points, so a binary search could miss an exact fit. This
   // ends, since at 100% every color may stay off all day, which takes one point.
@@ -30,14 +32,13 @@ fn route_within(target: Target, tolerance: Int) -> List<Point> {
   corridors = target.colors.map(aims => aims.map(aim => corridor_around(aim, tolerance)))
   fades = List.filled_by(day_minutes, start => allowed_fades(corridors, start))
 
-  // Where the longest fade is shortest, a route needs a point before that fade ends. Starting there
-  // means that no point is spent on midnight.
-  longest = fades.map(spans => spans.last() else panic("a one-minute fade is always allowed"))
-  tightest = longest.find_min_by(span => span) else panic("a day has minutes")
-  reach = longest[tightest]
-  var best = shortest_route(fades, tightest)
-  for offset in 1..=reach by reach.ceil_div(max_starts) {
-    times = shortest_route(fades, after(tightest, offset))
+  // An exact route may have no choice of minutes, so none of its starts may be skipped.
+  starts = possible_starts(fades)
+  stride = if tolerance == 0 { 1 } else { starts.size.ceil_div(max_starts) }
+  var best = shortest_route(fades, starts[0])
+  for index in stride..starts.size by stride {
+    if best.size == 1 { break }
+    times = shortest_route(fades, starts[index])
     if times.size < best.size { best = times }
   }
 
@@ -83,6 +84,20 @@ fn allowed_fades(corridors: [List<Corridor>], start: Minute) -> List<Span> {
   }
 
   spans
+}
+
+// Every route has a point at one of these minutes. They're the starts of the fades that can be
+// playing at the tightest time of day, where such starts are fewest.
+fn possible_starts(fades: [List<Span>]) -> List<Minute> {
+  longest = fades.map(spans => spans.last() else panic("a one-minute fade is always allowed"))
+  var start_counts = List.filled(day_minutes, 0)
+  for start, span in longest {
+    for elapsed in 0..span { start_counts[after(start, elapsed)] += 1 }
+  }
+
+  tightest = start_counts.find_min_by(count => count) else panic("a day has minutes")
+  minutes = List.filled_by(day_minutes, minute => Minute(minute))
+  minutes.filter(start => after(tightest, -start) < longest[start])
 }
 
 // The fewest points that lead from `start` round to `start` again.
