@@ -147,3 +147,31 @@ test "any day that the controller can store is played exactly" (
 
   expect packed(design.parse(text)).played == legacy.play(image.encode(stored))
 }
+
+test "a moon comes on when the day can spare three points" {
+  daytime = """
+    color blue
+    06:15 0
+    07:15 50 smooth
+    18:31 50
+    19:31 0 smooth
+    color violet
+    06:30 0
+    08:00 45 smooth
+    17:46 45
+    19:16 0 smooth
+    color white
+    07:00 0
+    08:30 75
+    17:16 75
+    18:46 0
+    """
+  moon = "color moon\n20:00 0\n22:00 2 smooth\n02:00 0 smooth"
+  wanted = design.parse("points 12\nlimit 200\n{daytime}\n{moon}")
+  playback = packed(wanted)
+  expect playback.played[3].any(level => level >= 10)
+  expect playback.audit.worst.error <= 100
+  for color, curve in wanted.curves {
+    expect audit.lost_stretches(curve, playback.played[color]) == []
+  }
+}
