@@ -175,3 +175,74 @@ test "a moon comes on when the day can spare three points" {
     expect audit.lost_stretches(curve, playback.played[color]) == []
   }
 }
+
+// A daytime color is lit between 06:00 and 20:00, and a moon between 20:00 and 06:00.
+type Delay = Int where 0 <= it <= 180
+type Ramp = Int where 1 <= it <= 200
+type DayLevel = Int where 100 < it <= 1000
+type MoonLevel = Int where 10 <= it <= 100
+type DayBudget = Int where 3 <= it <= 9
+
+type Daylight {
+  late: Delay,
+  dawn: Ramp,
+  level: DayLevel,
+  dusk: Ramp,
+  early: Delay,
+  is_smooth: Bool,
+}
+
+type Moonlight { late: Delay, rising: Ramp, peak: MoonLevel, setting: Ramp, is_smooth: Bool }
+
+fn key_text(minute: Int, level: Level, is_smooth: Bool) -> Text {
+  "{clock_text(minute % 1440)} {percent_text(level)} {if is_smooth { "smooth" } else { "" }}\n"
+}
+
+fn Daylight.keys(self) -> Text {
+  (on, off) = (360 + @late, 1200 - @early)
+  key_text(on, 0, false)
+    + key_text(on + @dawn, @level, @is_smooth)
+    + key_text(off - @dusk, @level, false)
+    + key_text(off, 0, @is_smooth)
+}
+
+fn Moonlight.keys(self) -> Text {
+  rise = 1201 + @late
+  key_text(rise, 0, false)
+    + key_text(rise + @rising, @peak, @is_smooth)
+    + key_text(rise + @rising + @setting, 0, @is_smooth)
+}
+
+fn error_apart_from_dimming(wanted: Design, played: Day) -> Level {
+  audit.worst_miss(target.dimmed_day(wanted.curves, wanted.limit), played).error
+}
+
+fn loses_light(wanted: Design, played: Day) -> Bool {
+  for color, curve in wanted.curves {
+    if not audit.lost_stretches(curve, played[color]).is_empty() { return true }
+  }
+
+  false
+}
+
+test "any moon comes on if the day packs well without it in three fewer points" (
+  daylight: [Daylight; 3],
+  moonlight: Moonlight,
+  has_own_color: Bool,
+  is_dimmed: Bool,
+  points: DayBudget,
+) {
+  set_time_limit(120s)
+  var daytime = "limit {if is_dimmed { 80 } else { 300 }}\n"
+  for index, color in daylight { daytime.add("color {index}\n{color.keys()}") }
+  moonless = design.parse("points {points}\n{daytime}")
+  before = packed(moonless).played
+  if error_apart_from_dimming(moonless, before) > 100 or loses_light(moonless, before) { return }
+
+  header = if has_own_color { "color moon\n" } else { "" }
+  whole = design.parse("points {points + 3}\n{daytime}{header}{moonlight.keys()}")
+  played = packed(whole).played
+  curve = played[played.size - 1]
+  expect (curve[1200..] + curve[..360]).any(level => level * 2 >= moonlight.peak)
+  expect error_apart_from_dimming(whole, played) <= 100
+}
