@@ -1,18 +1,13 @@
 # Notes
 
 ## Open questions
-SPEC.md is a brief, so these were decided without the owner.
-
-- **What does the real controller store?** No format was given. The one in legacy/reef.h was made up
-  for this project: levels in tenths of a percent, straight fades that round down, and one byte for
-  each count, so at most 255 colors and 255 points.
-- **Is darkness asked for by color, or for the whole lamp?** By color, which is stricter. A color that
-  the design has at 0 in a minute is off in that minute, whatever the others do.
-- **What is combined brightness?** The sum of all the colors' percentages, with equal weights.
-- **Is a design that asks for more than the limit a mistake?** No. In those minutes all its colors are
-  dimmed in proportion. The worst error is still measured from what the keeper asked for.
-- **What if there are too few points?** Darkness and the limit win. A color comes on late, goes off
-  early or stays off, and the error shows it.
+- **What is owed to a design with several moons?** Rule 8 speaks of one. It's applied to each of up to
+  five, and if they can't all be kept, the fewest stretches of light are lost. Every choice of moons
+  costs a search, so with six or more, points are only set aside for one that was missed, for all that
+  were missed, or for them all. A moon that fits can then still be dropped, with the usual warning.
+- **May a moon cost 0.1% more than rule 8 allows?** If it rises or sets while the day's last or first
+  fade is under way, its point splits that fade, which may round down by another 0.1%. Should that
+  make 10.0% into 10.1%, and tuning not win it back, the moon is given up. No such design was found.
 
 ## Rules that must always hold
 1. When I ask for a color to be dark, it's completely dark.
@@ -23,13 +18,27 @@ SPEC.md is a brief, so these were decided without the owner.
 6. A run that fails never leaves me half a schedule, and my design is never overwritten.
 7. A day that my controller can store just as I wrote it is played exactly. So is any other day that
    my points can play exactly within my limit.
+8. My moon comes on whenever three points can be spared for it. A moon rises to between 1% and 10%,
+   within the limit, and sets, all while the other colors are dark. If the design without it packs in
+   three fewer points to a worst error of at most 10%, with no light lost, then in the whole design it
+   reaches at least half its peak, and the worst error is at most 10%. Both are apart from dimming.
 
 ## Other rules
+- The controller's format is the one in legacy/reef.h: levels in tenths of a percent, straight fades
+  that round down, and at most 255 colors and 255 points.
+- Darkness is by color. A color that the design has at 0 in a minute is off in that minute, whatever
+  the others do.
+- Combined brightness is the plain sum of the colors' percentages.
+- In a minute that's over the limit, all the colors are dimmed in proportion. The worst error is still
+  measured from what the keeper asked for.
+- When points are scarce, darkness and the limit win. A color comes on late, goes off early or stays
+  off, and the error shows it.
 - A design's curves round down to a tenth of a percent, as the controller's fades do. So the first
   minutes of a very gentle dawn are 0, and count as darkness.
 - Dim light is protected. Where a color stays below 10% for an hour each way, the search counts its
-  errors as if it peaked at 10%, up to ten times their size. So moonlight of 1% or more is only given
-  up when the points can't get within about 10% of the design. The report's errors aren't weighted.
+  errors as if it peaked at 10%, up to ten times their size. The report's errors aren't weighted.
+- A moon may be a night's stretch of a color that's also used by day. The day may be followed less
+  closely to keep a moon, up to a worst error of 10%.
 - The report warns of each stretch of light that was asked for and never comes on.
 - If the design is over the limit, the report says so, and also gives the worst error from the dimmed
   design.

@@ -101,17 +101,25 @@ pub fn peak(day: Day) -> Brightness {
 // Minutes in a row, which may go on past midnight.
 pub data Stretch { first: Minute, last: Minute }
 
-// The stretches of light that were asked for and never come on at all, such as a night's moon.
-pub fn lost_stretches(wanted: Curve, played: Curve) -> List<Stretch> {
+pub fn Stretch.minutes(self) -> List<Minute> {
+  List.filled_by(after(@last, -@first) + 1, elapsed => after(@first, elapsed))
+}
+
+pub fn lit_stretches(curve: Curve) -> List<Stretch> {
   // Starting in darkness keeps a stretch that crosses midnight in one piece.
-  start = wanted.find(0) else 0
+  start = curve.find(0) else 0
   minutes = List.filled_by(day_minutes, elapsed => after(start, elapsed))
-  var lost = List<Stretch>()
-  for lit in minutes.split_where(minute => wanted[minute] == 0) {
-    if not lit.is_empty() and lit.all(minute => played[minute] == 0) {
-      lost.push(Stretch { first: lit[0], last: lit[lit.size - 1] })
+  var stretches = List<Stretch>()
+  for lit in minutes.split_where(minute => curve[minute] == 0) {
+    if not lit.is_empty() {
+      stretches.push(Stretch { first: lit[0], last: lit[lit.size - 1] })
     }
   }
 
-  lost
+  stretches
+}
+
+// The stretches of light that were asked for and never come on at all, such as a night's moon.
+pub fn lost_stretches(wanted: Curve, played: Curve) -> List<Stretch> {
+  lit_stretches(wanted).filter(lit => lit.minutes().all(minute => played[minute] == 0))
 }

@@ -5,10 +5,8 @@ import ./day { Day, day_minutes }
 import ./design { Design }
 import ./image
 import ./legacy
-import ./route
 import ./schedule { Point }
-import ./target { Target }
-import ./tuner
+import ./search
 
 // An image, and what the controller's reader makes of it.
 pub data Playback { image: List<u8>, played: Day, audit: Audit }
@@ -35,9 +33,7 @@ pub data FailedCheck { reason: Text }
 pub fn choose_points(design: Design) -> List<Point> {
   claim schedule.is_safe(design.curves, design.limit, result)
 
-  target = Target.of(design.curves, design.limit)
-  proposed = tuner.tune(target, route.choose(target, design.points), design.points)
-  schedule.make_safe(design.curves, design.limit, proposed)
+  schedule.make_safe(design.curves, design.limit, search.propose(design))
 }
 
 // Encodes the points, plays the whole day back, and fails unless every minute keeps the rules.

@@ -1,6 +1,7 @@
 import ./day { Level, Minute, clock_text, percent_text }
 import ./design
 import ./legacy { BadImage, Legacy }
+import ./target
 
 const reef_bytes: [u8] = embed "../examples/reef.txt"
 

@@ -1,6 +1,6 @@
 // The points that the controller stores, and the rules that they have to keep.
 
-import ./day { Brightness, Curve, Day, Level, Minute, after, fade, span_between }
+import ./day { Brightness, Curve, Day, Level, Minute, after, day_minutes, fade, span_between }
 
 pub data Point { minute: Minute, levels: List<Level> }
 
@@ -13,6 +13,25 @@ pub fn previous_index(index: Size, count: Size) -> Size {
   require count > 0
 
   if index == 0 { count - 1 } else { index - 1 }
+}
+
+// The levels that points in order of time play in one minute.
+pub fn point_at(points: [Point], minute: Minute) -> Point {
+  index = previous_index(points.partition_point(point => point.minute <= minute), points.size)
+  from = points[index]
+  to = points[next_index(index, points.size)]
+  span = span_between(from.minute, to.minute)
+  levels = List.filled_by(from.levels.size, color => {
+    fade(from.levels[color], to.levels[color], span, after(minute, -from.minute))
+  })
+
+  Point { minute, levels }
+}
+
+// The day that points in order of time are meant to play.
+pub fn play(points: [Point]) -> Day {
+  minutes = List.filled_by(day_minutes, minute => point_at(points, minute))
+  List.filled_by(points[0].levels.size, color => minutes.map(point => point.levels[color]))
 }
 
 // Dims all the colors in proportion if they add up to more than the limit, which keeps their mix.

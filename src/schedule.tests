@@ -58,4 +58,5 @@ test "any points, once made safe, keep the rules in the old reader" (
   found = Audit.of(wanted, played)
   expect found.leak_minutes == 0 and found.peak <= limit
   expect is_played_by(points, played)
+  expect play(points) == played
 }

@@ -1,0 +1,97 @@
+// Proposes a design's points. A moon is too dim to win points by its error alone, so if the search
+// loses one, it's run again on the rest of the day with three points set aside for that moon.
+
+import ./audit
+import ./day { Brightness, Day, Level, PointCount }
+import ./design { Design }
+import ./moon { Moon, points_per_moon }
+import ./route
+import ./schedule { Point }
+import ./target { Target }
+import ./tuner
+
+// The worst error, apart from dimming, that a keeper will put up with to have a moon.
+const max_error = 100
+
+// Each choice of moons costs a search, so with more moons than this, only a few choices are tried.
+const max_combined_moons = 5
+
+// Points, and how well they play a design.
+type Attempt {
+  points: List<Point>,
+  worst_error: Level,  // apart from dimming
+  lost_stretches: Int,
+  missed_moons: List<Moon>,
+}
+
+// Returns at most the design's number of points, in order of time.
+pub fn propose(design: Design) -> List<Point> {
+  plain = fit(design.curves, design.limit, design.points)
+  moons = moon.find_all(design.curves, design.limit)
+  if moons.is_empty() { return plain }
+
+  var best = Attempt.of(design, moons, plain)
+  for chosen in choices(moons, best.missed_moons) {
+    if best.keeps_every_moon() { break }
+    budget = PointCount.of(design.points - points_per_moon * chosen.size) else continue
+
+    var points = fit(moon.day_without(design.curves, chosen), design.limit, budget)
+    for each in chosen { each.add_to(design.curves, edit points) }
+
+    attempt = Attempt.of(design, moons, points)
+    if attempt.beats(best) { best = attempt }
+
+    // A moon's point can split a fade, which may then round down by another 0.1%. Tuning can win
+    // that back, but it may also lose the moon again, so it has to compete.
+    if attempt.worst_error > max_error + 1 { continue }
+    aims = Target.of(design.curves, design.limit)
+    tuned = Attempt.of(design, moons, tuner.tune(aims, points, design.points))
+    if tuned.beats(best) { best = tuned }
+  }
+
+  best.points
+}
+
+fn fit(wanted: Day, limit: Brightness, budget: PointCount) -> List<Point> {
+  aims = Target.of(wanted, limit)
+  tuner.tune(aims, route.choose(aims, budget), budget)
+}
+
+// Which moons to set points aside for, likeliest first.
+fn choices(moons: [Moon], missed: [Moon]) -> List<List<Moon>> {
+  missed_first = missed + moons.filter(each => not missed.has(each))
+  combined = if moons.size <= max_combined_moons { missed_first[..] } else { missed_first[..1] }
+  var found: List<List<Moon>> = [[]]
+  for each in combined { found.append(found.map(chosen => chosen + [each])) }
+  found.push_unique(missed)
+  found.push_unique(missed_first)
+  found.filter(chosen => not chosen.is_empty())
+}
+
+fn Attempt.of(design: Design, moons: [Moon], take points: List<Point>) -> Attempt {
+  played = schedule.play(points)
+  var lost_stretches = 0
+  for color, curve in design.curves {
+    lost_stretches += audit.lost_stretches(curve, played[color]).size
+  }
+
+  Attempt {
+    points,
+    worst_error: audit.worst_miss(target.dimmed_day(design.curves, design.limit), played).error,
+    lost_stretches,
+    missed_moons: moons.filter(each => not each.is_kept(design.curves, played)),
+  }
+}
+
+fn Attempt.is_close(self) -> Bool { @worst_error <= max_error }
+
+fn Attempt.keeps_every_moon(self) -> Bool { @is_close() and @missed_moons.is_empty() }
+
+fn Attempt.beats(self, other: Attempt) -> Bool {
+  @is_close() and (not other.is_close() or @faults() < other.faults())
+}
+
+// Gravest first.
+fn Attempt.faults(self) -> (Bool, Int, Int, Int) {
+  (not @missed_moons.is_empty(), @lost_stretches, @missed_moons.size, @worst_error)
+}

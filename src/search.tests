@@ -1,0 +1,53 @@
+import ./day { clock_text }
+
+// More points always follow it more closely, so it leaves none over for a moon.
+const daytime = """
+  color blue
+  06:09 0
+  08:34 95
+  14:58 95
+  17:31 0
+  color white
+  07:33 0
+  10:28 37.9
+  15:29 37.9
+  18:08 0 smooth
+  color violet
+  06:56 0
+  07:48 76 smooth
+  19:00 76
+  19:31 0 smooth
+  """
+
+fn design_of(points: Int, colors: Str) -> Design {
+  design.parse("points {points}\nlimit 300\n{colors}")
+}
+
+fn played_for(wanted: Design) -> Day { schedule.play(propose(wanted)) }
+
+fn worst_error(wanted: Design, played: Day) -> Int { audit.worst_miss(wanted.curves, played).error }
+
+// The keys of a 1% moon that's up for a single minute.
+fn flash(minute: Int) -> Text {
+  "{clock_text(minute - 1)} 0\n{clock_text(minute)} 1\n{clock_text(minute + 1)} 0\n"
+}
+
+test "each moon gets three points that the day can spare" {
+  set_time_limit(120s)
+  moonless = design_of(9, daytime)
+  expect worst_error(moonless, played_for(moonless)) <= 100
+
+  // The first one rises in the very minute when the day ends.
+  peaks = List.filled_by(each(1, 2, 7), index => 1171 + index * 30)
+  keys = peaks.map(minute => flash(minute)).join("")
+  whole = design_of(9 + 3 * peaks.size, "{daytime}\ncolor moon\n{keys}")
+  played = played_for(whole)
+  expect peaks.all(minute => played[3][minute] >= 5)
+  expect worst_error(whole, played) <= 100
+}
+
+test "the day isn't given up for a moon" {
+  wanted = design_of(4, "color blue\n7:00 0\n8:00 90\n18:00 90\n19:00 0\ncolor moon\n{flash(60)}")
+  played = played_for(wanted)
+  expect worst_error(wanted, played) == 10 and played[1].all(level => level == 0)
+}
