@@ -30,7 +30,10 @@ pub fn choose(target: Target, budget: PointCount) -> List<Point> {
 
 fn route_within(target: Target, tolerance: Int) -> List<Point> {
   corridors = target.colors.map(aims => aims.map(aim => corridor_around(aim, tolerance)))
-  fades = List.filled_by(day_minutes, start => allowed_fades(corridors, start))
+
+  // A color that's off at every point allows every fade, and is the slowest kind to look through.
+  lit = corridors.filter(color => color.any(corridor => corridor.level > 0))
+  fades = List.filled_by(day_minutes, start => allowed_fades(lit, start))
 
   // An exact route may have no choice of minutes, so none of its starts may be skipped.
   starts = possible_starts(fades)
