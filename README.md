@@ -47,9 +47,14 @@ if it can't write, and 4 if the schedule fails its playback, which would be a bu
 Levels are percentages with at most one decimal, and 0 means dark. A color's last level fades into
 its first. Where your colors add up to more than the limit, they're dimmed in proportion.
 
+A day that the controller can store just as you wrote it is played exactly. A moon of 1% to 10%, up
+while the other colors are dark, reaches at least half its peak whenever the rest of the day can spare
+three points and stay within 10%. NOTES.md has the exact rule, and its limits.
+
 The new packer's error can be larger than the old one's when points are scarce, since it spends some
-on keeping the dark, which the old one doesn't. A design like the example packs in under a second.
-The slowest that was found, with 255 colors and one point, takes about 80 seconds.
+on keeping the dark and the moon, which the old one doesn't. A design like the example packs in under
+a second, and one with 255 colors and one point takes about 80 seconds. If a moon is hard to keep, the
+search is run again: once more for one moon, and up to 31 times more for five.
 
 ## What's proved, checked and tested
 
@@ -68,14 +73,15 @@ reader accepts them, there aren't too many points, darkness is dark, no minute i
 every minute, midnight included, is the fade that was planned.
 
 **Only tested:** the C code, turning a design's text into curves, printing the report, the mean error
-and the warnings, that a crash leaves the old schedule or the new one, and how closely the search
-follows the curves. It finds a good schedule, but not always the best one.
+and the warnings, that a crash leaves the old schedule or the new one, that a day which fits is played
+exactly, that a moon gets its three points, and how closely the search follows the curves. It finds a
+good schedule, but not always the best one.
 
 ## The code
 - legacy/ has the older C packer and reader, and reef.h there describes the schedule's bytes.
   src/legacy.stet calls them in a sandbox.
 - src/design.stet reads a design, and src/target.stet works out what to aim for.
 - src/route.stet chooses the points, src/tuner.stet improves them, and src/schedule.stet makes them
-  safe.
+  safe. src/search.stet runs the first two, and runs them again for a moon that src/moon.stet finds.
 - src/packer.stet checks the result through the reader, with src/audit.stet, and src/report.stet
   words it.
