@@ -22,6 +22,11 @@ test "straight fades that fit in the points are played exactly" {
   expect packed(design.parse("points 3\nlimit 100\n{colors}")).audit.worst.error == 0
 }
 
+test "a day that names more times than it needs is still played exactly" {
+  keys = "06:30 0\n09:30 5\n12:30 10\n20:00 0\n23:00 0"
+  expect packed(design.parse("points 3\nlimit 10\ncolor blue\n{keys}")).audit.worst.error == 0
+}
+
 test "with too few points, darkness wins" {
   playback = packed(design.parse("points 2\nlimit 100\ncolor a\n8:00 0\n12:00 90\n16:00 0"))
   expect playback.audit.worst.error == 900 and playback.audit.peak == 0
