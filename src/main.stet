@@ -9,11 +9,28 @@ import ./design
 import ./packer
 import ./report
 
-// All that's ever saved is an image that passed its playback against the design that was read.
-claim before io.save(_, bytes) {
-  any design.parse(_) returned parsed {
-    any packer.checked(wanted, _) returned playback { wanted == parsed and playback.image == bytes }
+// Whether this is the design in the file that the DESIGN argument names.
+spec fn is_keepers_design(wanted: design.Design) -> Bool {
+  any cli.read<Options>(_, _, _, _, _) returned options {
+    any io.read_text(source, _) returned text {
+      source == options.design.path() and any design.parse(parsed_text) returned parsed {
+        parsed_text == text and parsed == wanted
+      }
+    }
   }
+}
+
+// All that's ever saved is an image that passed its playback against the keeper's design.
+claim before io.save(_, bytes) {
+  any packer.checked(wanted, _) returned playback {
+    is_keepers_design(wanted) and playback.image == bytes
+  }
+}
+
+// It's saved where the SCHEDULE argument says, and in a way that survives a power cut.
+claim before io.save(path, _, durable) {
+  durable
+    and any cli.read<Options>(_, _, _, _, _) returned options { path == options.schedule.path() }
 }
 
 // Nothing is saved over the design.
@@ -85,6 +102,12 @@ fn run(options: Options) {
 }
 
 fn main() -> u8 {
+  // A run has one command line, one design and one schedule, so the rules above mean the same ones.
+  claim cli.read.calls.size <= 1 and io.read_text.calls.size <= 1 and io.save.calls.size <= 1
+
+  // A run that was given a design only reports success if it saved the schedule.
+  claim if result == 0 { not cli.read returned _ or io.save returned _ }
+
   options = cli.read<Options>("reefpack") catch e { return cli.report(e) }
   run(options) catch failure {
     return io.report(failure.status.exit_code, "reefpack: {system.unquoted_line(failure.message)}")
