@@ -75,6 +75,16 @@ pub fn checked(design: Design, points: [Point]) -> Playback {
 // What the older packer makes of the same design. It's only for comparing, so it may break the
 // rules.
 pub fn older(design: Design) -> Playback {
+  // The image is what the C packer made of this design, with its points and its limit.
+  claim if succeeds {
+    any legacy.pack(curves, points, limit) returned bytes {
+      curves == design.curves
+        and points == design.points
+        and limit == design.limit
+        and bytes == result.image
+    }
+  }
+
   claim if succeeds { is_audited(design, result) }
   claim if succeeds {
     any legacy.play(bytes) returned played { bytes == result.image and played == result.played }
