@@ -40,6 +40,34 @@ claim before io.save(path, _) {
 
 claim never uses files except [io.read_text, io.is_same_file, io.save]
 
+// Whether these are the two packers' playbacks of the keeper's design, and the new one was saved.
+spec fn are_compared(
+  wanted: design.Design,
+  older: packer.Playback,
+  newer: packer.Playback,
+) -> Bool {
+  is_keepers_design(wanted)
+    and any packer.older(packed) returned playback {
+      packed == wanted and identical(playback, older)
+    }
+    and any packer.checked(packed, _) returned playback {
+      packed == wanted and identical(playback, newer)
+    }
+    and any io.save(_, bytes) returned _ { bytes == newer.image }
+}
+
+// All that's ever printed, apart from the help, is a report on those two playbacks.
+claim before io.write_stdout(printed) {
+  any report.summary(wanted, _, older, newer) returned text {
+    printed == text.bytes and are_compared(wanted, older, newer)
+  }
+    or any report.minutes(wanted, older, newer) returned text {
+      printed == text.bytes and are_compared(wanted, older, newer)
+    }
+}
+
+claim never uses Console except [io.write_stdout, cli.read, cli.report]
+
 // Fits a day of light into the few time points that the lamp's controller can store.
 data Options {
   design: cli.File,    // the colors' curves, the number of points and the limit
@@ -105,8 +133,10 @@ fn main() -> u8 {
   // A run has one command line, one design and one schedule, so the rules above mean the same ones.
   claim cli.read.calls.size <= 1 and io.read_text.calls.size <= 1 and io.save.calls.size <= 1
 
-  // A run that was given a design only reports success if it saved the schedule.
-  claim if result == 0 { not cli.read returned _ or io.save returned _ }
+  // A run that was given a design only reports success if it saved and printed.
+  claim if result == 0 {
+    not cli.read returned _ or (io.save returned _ and io.write_stdout returned _)
+  }
 
   options = cli.read<Options>("reefpack") catch e { return cli.report(e) }
   run(options) catch failure {

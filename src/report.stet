@@ -2,18 +2,51 @@
 
 import csv
 import unicode
-import ./audit
+import ./audit { Miss }
 import ./day { clock_text, day_minutes, percent_text }
 import ./design { Design }
 import ./packer { Playback }
 import ./schedule { Point }
 import ./target
 
+// Whether a table has this text in a column, in a row that has this label.
+spec fn has_cell(row: [Text], label: Str, column: Int, text: Str) -> Bool {
+  0 < column < row.size and row[0] == label and row[column] == text
+}
+
+// Whether a column gives this worst error, with its color and time unless it's 0.
+spec fn tells_worst(rows: [List<Text>], column: Int, names: [Text], worst: Miss) -> Bool {
+  time = "{(worst.minute / 60).zero_pad(2)}:{(worst.minute % 60).zero_pad(2)}"
+  rows.size > 3
+    and has_cell(rows[1], "worst error", column, "{worst.error / 10}.{worst.error % 10}%")
+    and if worst.error > 0 {
+      worst.color < names.size
+        and has_cell(rows[2], "  in", column, names[worst.color])
+        and has_cell(rows[3], "  at", column, time)
+    }
+}
+
+// Whether each packer's own worst error is under its name.
+spec fn compares(rows: [List<Text>], names: [Text], older: Miss, newer: Miss) -> Bool {
+  tells_worst(rows, 1, names, older)
+    and tells_worst(rows, 2, names, newer)
+    and has_cell(rows[0], "", 1, "old packer")
+    and has_cell(rows[0], "", 2, "new packer")
+}
+
 pub fn summary(design: Design, points: [Point], older: Playback, newer: Playback) -> Text {
-  var text = "The schedule uses {points.size} of {design.points.with_noun("point", "points")}"
-  text.add(", in {newer.image.size} bytes.\n\n")
-  text.add("{points_table(design, points)}\n{comparison(design, older, newer)}")
-  for warning in warnings(design, newer) { text.add("\n{warning}\n") }
+  claim any unicode.format_table(rows, _) returned table {
+    result.contains(table) and compares(rows, design.names, older.audit.worst, newer.audit.worst)
+  }
+
+  used = "{points.size} of {design.points.with_noun("point", "points")}"
+  above =
+    "The schedule uses {used}, in {newer.image.size} bytes.\n\n{points_table(design, points)}\n"
+  below = warnings(design, newer).map(warning => "\n{warning}\n").join("")
+  compared = table_of(comparison(design, older, newer))
+  text = above + compared + below
+  prove appears_at(text.bytes, compared.bytes, above.size)
+  prove text.contains(compared)
   text
 }
 
@@ -51,7 +84,9 @@ fn points_table(design: Design, points: [Point]) -> Text {
   table_of(rows)
 }
 
-fn comparison(design: Design, older: Playback, newer: Playback) -> Text {
+fn comparison(design: Design, older: Playback, newer: Playback) -> List<List<Text>> {
+  claim compares(result, design.names, older.audit.worst, newer.audit.worst)
+
   var rows: List<List<Text>> = [
     ["", "old packer", "new packer"],
     row("worst error", older, newer, it => percent(it.audit.worst.error)),
@@ -70,7 +105,7 @@ fn comparison(design: Design, older: Playback, newer: Playback) -> Text {
     }))
   }
 
-  table_of(rows)
+  rows
 }
 
 fn row(label: Str, older: Playback, newer: Playback, cell: fn(Playback) -> Text) -> List<Text> {
