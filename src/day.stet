@@ -27,10 +27,16 @@ pub type Curve = List<Level> where it.size == day_minutes
 pub type Day = List<Curve> where 1 <= it.size <= max_colors
 
 // The minute that's `elapsed` minutes after `start`, going round midnight either way.
-pub fn after(start: Minute, elapsed: Int) -> Minute { (start + elapsed).floor_mod(day_minutes) }
+pub fn after(start: Minute, elapsed: Int) -> Minute {
+  claim (start + elapsed - result) % 1440 == 0
+
+  (start + elapsed).floor_mod(day_minutes)
+}
 
 // How long it is from `start` until it's next `end`. That's a whole day if they're the same.
 pub fn span_between(start: Minute, end: Minute) -> Span {
+  claim (start + result) % 1440 == end
+
   if end > start { end - start } else { end - start + day_minutes }
 }
 

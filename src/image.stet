@@ -3,6 +3,9 @@
 import ./schedule { Point }
 
 pub fn encode(points: [Point]) -> List<u8> {
+  // The controller is told of just these points.
+  claim result.size > 3 and result[3] == points.size
+
   var image: List<u8> = ['R', 'L', u8(points[0].levels.size), u8(points.size)]
   for point in points {
     image.put_le16(u16(point.minute))

@@ -43,6 +43,9 @@ pub fn checked(design: Design, points: [Point]) -> Playback {
     points.size <= design.points and result.image == image.encode(points)
   }
 
+  // The bytes themselves ask for no more points than the controller has.
+  claim if succeeds { result.image.size > 3 and result.image[3] <= design.points }
+
   claim if succeeds { is_audited(design, result) }
   claim if succeeds {
     any legacy.play(bytes) returned played { bytes == result.image and played == result.played }
@@ -60,6 +63,17 @@ pub fn checked(design: Design, points: [Point]) -> Playback {
 
   claim if succeeds { schedule.is_played_by(points, result.played) }
 
+  // At midnight a color moves by at most a minute's share of the fade from the last point to the
+  // first.
+  claim if succeeds {
+    (first, last) = (points[0], points[points.size - 1])
+    span = 1440 - last.minute + first.minute
+    first.minute <= last.minute and every color, curve in result.played {
+      (curve[0] - curve[1439]).abs()
+        <= (first.levels[color] - last.levels[color]).abs().ceil_div(span)
+    }
+  }
+
   if points.size > design.points { fail FailedCheck { reason: "it has too many points" } }
 
   playback = play_back(design, image.encode(points))
@@ -67,6 +81,20 @@ pub fn checked(design: Design, points: [Point]) -> Playback {
   if playback.audit.peak > design.limit { fail FailedCheck { reason: "it passes the limit" } }
   if not schedule.is_played_by(points, playback.played) {
     fail FailedCheck { reason: "it doesn't fade from point to point" }
+  }
+
+  // The reader has refused any that are out of order, but a proof can't see into C.
+  if points[0].minute > points[points.size - 1].minute {
+    fail FailedCheck { reason: "its last point comes before its first" }
+  }
+
+  prove every color in 0..playback.played.size {
+    (first, last) = (points[0], points[points.size - 1])
+    (playback.played[color][0] - playback.played[color][1439]).abs()
+      <= (first.levels[color] - last.levels[color]).abs()
+        .ceil_div(1440 - last.minute + first.minute)
+  } by {
+    schedule.joins_at_midnight(points, playback.played, color)
   }
 
   playback

@@ -66,6 +66,15 @@ test "a reader that jumps at midnight is caught" {
   expect packed(wanted) fails FailedCheck { reason: "it doesn't fade from point to point" }
 }
 
+test "points that are out of order are refused, even if the reader takes them" {
+  wanted = design.parse("points 2\nlimit 100\ncolor a\n12:00 50")
+  Legacy.play.answer_next(List.filled(1440, u16(500)))
+  points = [Point { minute: 900, levels: [500] }, Point { minute: 300, levels: [500] }]
+  expect checked(wanted, points) fails FailedCheck {
+    reason: "its last point comes before its first",
+  }
+}
+
 // Darkness and moonlight are cases of their own, so that generated designs often have them.
 type Light = dark | moon | lit(Level)
 type Key { minute: Minute, light: Light, is_smooth: Bool }

@@ -6,6 +6,8 @@ pub data Point { minute: Minute, levels: List<Level> }
 
 // The last point fades into the first, so that the day joins up across midnight.
 pub fn next_index(index: Size, count: Size) -> Size {
+  claim if index < count { result == (index + 1) % count }
+
   if index + 1 == count { 0 } else { index + 1 }
 }
 
