@@ -1,3 +1,5 @@
+import ./model { Sketch }
+
 const settings = "points 4\nlimit 100\n"
 
 fn curve_of(keys: Str) -> Curve { parse("{settings}color blue\n{keys}").curves[0] }
@@ -80,4 +82,38 @@ test "a damaged design is read or refused, with no panic" (position: u16, new_by
   at = Int(position) % bytes.size
   if new_byte is some(byte) { bytes[at] = byte } else { bytes.truncate(at) }
   _ = problem_in(bytes.utf8_lossy())
+}
+
+fn expect_read_as(text: Str, sketch: Sketch) {
+  design = parse(text)
+  expect design.names == sketch.names()
+  expect design.points == sketch.points and design.limit == sketch.limit
+  expect design.curves.map(curve => curve.map(level => Int(level))) == sketch.curves()
+}
+
+test "any design has the model's curves, however it's spelled" (sketch: Sketch) {
+  text = sketch.text()
+  expect_read_as(text, sketch)
+  expect_read_as(text.replace(".0", "").replace("\n0", "\n"), sketch)
+  expect_read_as(
+    text.replace(" smooth", "%\tsmooth").replace("\n", " # 12:00 50\r\n\r\n  "),
+    sketch,
+  )
+}
+
+type Hour = Int where 0 <= it <= 5
+
+test "times are taken just when they go once round the clock" (hours: [Hour; 4]) {
+  for count in 1..=hours.size {
+    // Going through them and back to the first, the clock has to turn over exactly once.
+    turns = List.filled_by(count, at => hours[(at + 1) % count] <= hours[at]).count(turn => turn)
+    keys = hours[..count].map(hour => "{hour * 4}:00 5\n").join("")
+    problem = problem_in("{settings}color a\n{keys}")
+    if turns > 1 {
+      expect problem == (3 + count, :out_of_order)
+      return
+    }
+
+    expect problem is none
+  }
 }
