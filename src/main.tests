@@ -2,6 +2,8 @@
 import server/scenarios { CommandResult, check_all_or_nothing, check_concurrent }
 import server/scenarios { read_file, read_file_bytes, run_command, write_file }
 import ./legacy
+import ./model { Sketch }
+import ./model_report
 
 const triangle = "points 3\nlimit 100\ncolor blue\n07:00 0\n12:00 90\n19:00 0\n"
 const steady = "points 1\nlimit 90\ncolor blue\n12:00 100\ncolor white\n12:00 50\n"
@@ -189,6 +191,24 @@ test "it says when a color is lost" with scenarios {
   with_tool(() => {
     write_file("tight", triangle.replace("points 3", "points 2"))
     expect run_command("tight out").stdout.contains("The color blue stays off from 07:01 to 18:59.")
+  })
+}
+
+test "any design's report is the model's, for the schedule that was saved" (
+  sketch: Sketch,
+  by_minute: Bool,
+) with scenarios {
+  set_time_limit(120s)
+  with_tool(() => {
+    write_file("design", sketch.text())
+    ran = run_command(if by_minute { "design out --minutes" } else { "design out" })
+    saved = read_file_bytes("out") else panic("it's always there")
+    expect ran.exit_code == 0 and ran.stderr == ""
+    if by_minute {
+      expect ran.stdout == model_report.minutes(sketch, saved)
+    } else {
+      expect ran.stdout == model_report.summary(sketch, saved)
+    }
   })
 }
 
