@@ -240,19 +240,31 @@ fn loses_light(wanted: Design, played: Day) -> Bool {
   false
 }
 
+// A number of points with which a day meets the moon rule's condition, so that no drawn day goes
+// untested. It starts low, since a moon is hardest to keep when the day has few to spare.
+fn enough_points(daytime: Str, at_least: DayBudget) -> Int {
+  for points in at_least..=18 by 3 {
+    moonless = design.parse("points {points}\n{daytime}")
+    played = packed(moonless).played
+    if error_apart_from_dimming(moonless, played) <= 100 and not loses_light(moonless, played) {
+      return points
+    }
+  }
+
+  panic("three colors with four times each should be within 10% by now")
+}
+
 test "any moon comes on if the day packs well without it in three fewer points" (
   daylight: [Daylight; 3],
   moonlight: Moonlight,
   has_own_color: Bool,
   is_dimmed: Bool,
-  points: DayBudget,
+  at_least: DayBudget,
 ) {
   set_time_limit(120s)
   var daytime = "limit {if is_dimmed { 80 } else { 300 }}\n"
   for index, color in daylight { daytime.add("color {index}\n{color.keys()}") }
-  moonless = design.parse("points {points}\n{daytime}")
-  before = packed(moonless).played
-  if error_apart_from_dimming(moonless, before) > 100 or loses_light(moonless, before) { return }
+  points = enough_points(daytime, at_least)
 
   header = if has_own_color { "color moon\n" } else { "" }
   whole = design.parse("points {points + 3}\n{daytime}{header}{moonlight.keys()}")
