@@ -1,6 +1,9 @@
 import ./day { Level, Minute, clock_text, percent_text }
 import ./design
 import ./legacy { BadImage, Legacy }
+import ./model { Budget, Color, Limit, Sketch }
+import ./model_packer { Goal, plain_error }
+import ./moon
 import ./target
 
 const reef_bytes: [u8] = embed "../examples/reef.txt"
@@ -13,6 +16,7 @@ test "on the example, the new packer beats the older one, keeps the dark and kee
   new = packed(reef())
   previous = older(reef())
   expect new.audit.worst.error * 3 < previous.audit.worst.error * 2
+  expect new.audit.worst.error <= 39 and new.audit.mean_error < 4.05  // as README.md shows
   expect new.audit.leak_minutes == 0 and previous.audit.leak_minutes > 0
   expect new.played[4][1430] >= 10
 }
@@ -75,39 +79,14 @@ test "points that are out of order are refused, even if the reader takes them" {
   }
 }
 
-// Darkness and moonlight are cases of their own, so that generated designs often have them.
-type Light = dark | moon | lit(Level)
-type Key { minute: Minute, light: Light, is_smooth: Bool }
-type Budget = Int where 1 <= it <= 20
-type Limit = Int where 0 <= it <= 3000
-
-fn color_text(name: Str, first: Key, others: [Key]) -> Text {
-  var keys = [first] + others, text = "color {name}\n"
-  keys.sort_by(key => key.minute)
-  keys.dedup_by(key => key.minute)
-  for key in keys {
-    level = match key.light {
-      :dark => 0
-      :moon => 15
-      :lit(tenths) => tenths
-    }
-
-    shape = if key.is_smooth { "smooth" } else { "" }
-    text.add("{clock_text(key.minute)} {percent_text(level)} {shape}\n")
-  }
-
-  text
-}
-
-test "any design is packed within the rules" (
-  colors: [(Key, List<Key>); 3],
+test "any design is packed within the rules, and about as closely as by a plain packer" (
+  colors: [Color; 3],
   points: Budget,
   limit: Limit,
 ) {
   set_time_limit(120s)
-  var text = "points {points}\nlimit {percent_text(limit)}\n"
-  for index, (first, others) in colors { text.add(color_text("{index}", first, others)) }
-  wanted = design.parse(text)
+  sketch = Sketch { first: colors[0], others: [colors[1], colors[2]], points, limit }
+  wanted = design.parse(sketch.text())
 
   // This plays the image again, and uses nothing of the audit's.
   playback = packed(wanted)
@@ -123,6 +102,15 @@ test "any design is packed within the rules" (
 
   expect playback.audit.worst.error == worst
   expect playback.image.size <= 6 + 8 * points
+
+  // The search may be an eighth and 1% worse than the plain packer, by the steps that its tolerance
+  // takes and its rounding. It has a point in hand, since it doesn't try every start.
+  error = Goal.of(sketch).worst_error(played.map(curve => curve.map(level => Int(level))))
+  is_close = error <= plain_error(sketch, points - 1) * 1.125 + 10.0
+
+  // Points that are set aside for a moon may cost the day more than that, up to 10%.
+  has_moon = not moon.find_all(wanted.curves, limit).is_empty()
+  expect is_close or (has_moon and error_apart_from_dimming(wanted, played) <= 100)
 }
 
 // Gentle fades stay on one level for minutes at a time, so dim levels are a case of their own.
@@ -181,8 +169,8 @@ test "a moon comes on when the day can spare three points" {
     17:16 75
     18:46 0
     """
-  moon = "color moon\n20:00 0\n22:00 2 smooth\n02:00 0 smooth"
-  wanted = design.parse("points 12\nlimit 200\n{daytime}\n{moon}")
+  night = "color moon\n20:00 0\n22:00 2 smooth\n02:00 0 smooth"
+  wanted = design.parse("points 12\nlimit 200\n{daytime}\n{night}")
   playback = packed(wanted)
   expect playback.played[3].any(level => level >= 10)
   expect playback.audit.worst.error <= 100
