@@ -43,6 +43,7 @@ pub fn span_between(start: Minute, end: Minute) -> Span {
 // The level that the controller plays partway through a fade.
 pub fn fade(from: Level, to: Level, span: Span, elapsed: Int) -> Level {
   require 0 <= elapsed <= span
+  claim min(from, to) <= result <= max(from, to) and if elapsed == 0 { result == from }
 
   (from * (span - elapsed) + to * elapsed) / span
 }

@@ -30,7 +30,23 @@ pub data Mistake { line: Int?, problem: Problem }
 
 // A level that a color reaches at a time. `is_smooth` is about the fade that leads up to it.
 type Key { minute: Minute, level: Level, is_smooth: Bool }
+
 type Color { name: Text, line: Int, keys: List<Key> = [] }
+  claim goes_once_round(@keys)
+
+// How long after a color's first key a minute is.
+spec fn since_first(keys: [Key], minute: Int) -> Int {
+  first = keys.first() else return 0
+  if minute >= first.minute { minute - first.minute } else { minute - first.minute + 1440 }
+}
+
+spec fn goes_once_round(keys: [Key]) -> Bool {
+  every later in 0..keys.size {
+    every earlier in 0..later {
+      since_first(keys, keys[earlier].minute) < since_first(keys, keys[later].minute)
+    }
+  }
+}
 
 // What has been read so far.
 type Draft { points: PointCount? = none, limit: Brightness? = none, colors: List<Color> = [] }
@@ -118,13 +134,43 @@ type Percent = Decimal(1)
 // Returns tenths of a percent.
 fn parse_percent(text: Str) -> Int? { Percent.read(text.trim_suffix("%"))?.units }
 
+// Whether a curve is at a key's level at its time, and stays between that and the next key's level
+// until the next. So between two keys at 0 it's dark.
+spec fn follows_key(curve: [Level], keys: [Key], index: Int) -> Bool {
+  from = keys[index]
+  to = keys[if index + 1 < keys.size { index + 1 } else { 0 }]
+  end = if index + 1 < keys.size { since_first(keys, to.minute) } else { 1440 }
+  curve[from.minute] == from.level and every minute in 0..1440 {
+    if since_first(keys, from.minute) <= since_first(keys, minute) < end {
+      min(from.level, to.level) <= curve[minute] <= max(from.level, to.level)
+    }
+  }
+}
+
 // The last key fades into the first, as the controller's points do.
 fn curve_through(keys: [Key]) -> Curve {
+  proved require goes_once_round(keys)
+  claim every index in 0..keys.size { follows_key(result, keys, index) }
+
   var curve = List.filled(day_minutes, Level(0))
   for index, from in keys {
+    invariant curve.size == 1440 and every done in 0..index { follows_key(curve, keys, done) }
+
     to = keys[(index + 1) % keys.size]
     span = span_between(from.minute, to.minute)
+    spec earlier = curve
+    spec start = since_first(keys, from.minute)
+    prove start + span == if index + 1 < keys.size { since_first(keys, to.minute) } else { 1440 }
     for elapsed in 0..span {
+      invariant curve.size == 1440 and if elapsed > 0 { curve[from.minute] == from.level }
+      invariant every minute in 0..1440 {
+        if start <= since_first(keys, minute) < start + elapsed {
+          min(from.level, to.level) <= curve[minute] <= max(from.level, to.level)
+        } else {
+          curve[minute] == earlier[minute]
+        }
+      }
+
       curve[after(from.minute, elapsed)] = if to.is_smooth {
         smooth_fade(from.level, to.level, span, elapsed)
       } else {
@@ -138,7 +184,18 @@ fn curve_through(keys: [Key]) -> Curve {
 
 // A fade that starts and ends gently, by the "smoothstep" curve 3t² - 2t³.
 fn smooth_fade(from: Level, to: Level, span: Span, elapsed: Int) -> Level {
+  require 0 <= elapsed <= span
+  claim min(from, to) <= result <= max(from, to) and if elapsed == 0 { result == from }
+
   whole = span * span * span
   done = elapsed * elapsed * (3 * span - 2 * elapsed)
+  prove whole - done == (span - elapsed) * (span - elapsed) * (span + 2 * elapsed)
+  prove 0 <= done <= whole
+  proof mix_is_between(from, to, done, whole)
   (from * (whole - done) + to * done) / whole
+}
+
+proof fn mix_is_between(from: Int, to: Int, done: Int, whole: Int) {
+  require from >= 0, to >= 0, 0 <= done <= whole, whole > 0
+  claim min(from, to) <= (from * (whole - done) + to * done) / whole <= max(from, to)
 }
