@@ -151,6 +151,12 @@ test "any day that the controller can store is played exactly" (
   expect packed(design.parse(text)).played == legacy.play(image.encode(stored))
 }
 
+test "a day that fills all 255 points is played exactly" {
+  keys = List.filled_by(255, index => key_text(3 + index * 1440 / 255, index * 389 % 1001, false))
+  wanted = design.parse("points 255\nlimit 100\ncolor a\n{keys.join("")}")
+  expect packed(wanted).played == wanted.curves
+}
+
 test "a moon comes on when the day can spare three points" {
   daytime = """
     color blue

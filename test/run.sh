@@ -54,3 +54,10 @@ cmp design "$example"
 
 expect_exit 2 "$PROGRAM" missing schedule
 expect_text err 'no such file or folder'
+
+# The schedule stays if the report can't be printed.
+if [ -w /dev/full ]; then
+  expect_exit 3 sh -c '"$PROGRAM" design unreported > /dev/full'
+  expect_text err 'the schedule was written, but the report is incomplete'
+  cmp schedule unreported
+fi
