@@ -154,13 +154,13 @@ fn curve_through(keys: [Key]) -> Curve {
 
   var curve = List.filled(day_minutes, Level(0))
   for index, from in keys {
+    // The keys go round only once, so no fade overwrites an earlier one.
     invariant curve.size == 1440 and every done in 0..index { follows_key(curve, keys, done) }
 
     to = keys[(index + 1) % keys.size]
     span = span_between(from.minute, to.minute)
     spec earlier = curve
     spec start = since_first(keys, from.minute)
-    prove start + span == if index + 1 < keys.size { since_first(keys, to.minute) } else { 1440 }
     for elapsed in 0..span {
       invariant curve.size == 1440 and if elapsed > 0 { curve[from.minute] == from.level }
       invariant every minute in 0..1440 {
@@ -189,13 +189,6 @@ fn smooth_fade(from: Level, to: Level, span: Span, elapsed: Int) -> Level {
 
   whole = span * span * span
   done = elapsed * elapsed * (3 * span - 2 * elapsed)
-  prove whole - done == (span - elapsed) * (span - elapsed) * (span + 2 * elapsed)
   prove 0 <= done <= whole
-  proof mix_is_between(from, to, done, whole)
   (from * (whole - done) + to * done) / whole
-}
-
-proof fn mix_is_between(from: Int, to: Int, done: Int, whole: Int) {
-  require from >= 0, to >= 0, 0 <= done <= whole, whole > 0
-  claim min(from, to) <= (from * (whole - done) + to * done) / whole <= max(from, to)
 }

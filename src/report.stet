@@ -46,7 +46,6 @@ pub fn summary(design: Design, points: [Point], older: Playback, newer: Playback
   compared = table_of(comparison(design, older, newer))
   text = above + compared + below
   prove appears_at(text.bytes, compared.bytes, above.size)
-  prove text.contains(compared)
   text
 }
 
