@@ -59,23 +59,36 @@ search is run again: once more for one moon, and up to 31 times more for five.
 ## What's proved, checked and tested
 
 **Proved**
-- The worst error that's worked out for each packer is the largest in any color and minute of what
-  the C reader played, and it happens in the color and minute that are named.
+- The only thing that's ever saved is a schedule that passed the checks below, against the design
+  that was parsed from the text of your DESIGN file. It's saved to SCHEDULE, and only after the system
+  has said that that file isn't the design. A run that exits with 0 has saved it and printed a report,
+  unless you asked for help.
+- The report is given two playbacks by the C reader: one of the bytes that were saved, and one of what
+  the C packer made of that same design, with its points and its limit.
+- The worst error in each packer's column of the summary is the largest in any color and minute of its
+  playback, and it happens in the color and minute that are named. The proof goes as far as the
+  table's cells, and that the table is printed. A library lays the cells out.
+- A color's curve is at each level that was read at that level's time, and stays between that and the
+  next until the next time. So between two 0s it's dark. Reading the times and levels from the text,
+  and a fade's exact shape, are only tested.
 - Whatever the search proposes, the final points keep every dark minute dark and stay within the
   limit, all through every fade, if the fades are straight and round down.
-- If a playback follows points that are in order of time, it has no jump at midnight. No color moves
-  by more than a minute's share of the fade from the last point to the first.
-- The only thing that's ever saved is a schedule that passed the checks below, and only after the
-  system has said that its file isn't the design.
+- A schedule that passed the checks below has no jump at midnight. No color moves by more than a
+  minute's share of the fade from the last point to the first.
 
 **Checked on every run,** by playing the very bytes that will be saved through the C reader: the
 reader accepts them, there aren't too many points, darkness is dark, no minute is over the limit, and
-every minute, midnight included, is the fade that was planned.
+every minute, midnight included, is the fade that was planned. That a schedule passes is only tested.
 
-**Only tested:** the C code, turning a design's text into curves, printing the report, the mean error
-and the warnings, that a crash leaves the old schedule or the new one, that a day which fits is played
-exactly, that a moon gets its three points, and how closely the search follows the curves. It finds a
-good schedule, but not always the best one.
+**Only tested**
+- The C code, a design's exact curves, the rest of the summary with its warnings, and the CSV. For
+  drawn designs, the curves and every byte of both reports are compared with a plain model's.
+- That a crash leaves the old schedule or the new one.
+- That a day which fits is played exactly, and that a moon gets its three points.
+- How closely the search follows the curves. The example has to stay within 3.9%, and twelve fixed
+  days within about 2% of today's average errors. A drawn design may be at most an eighth and 1% worse
+  than a plain packer's best with one point fewer, unless it has a moon and is within 10%. The search
+  finds a good schedule, but not always the best one, and with very few points it can be far from it.
 
 ## The code
 - legacy/ has the older C packer and reader, and reef.h there describes the schedule's bytes.
@@ -85,3 +98,5 @@ good schedule, but not always the best one.
   safe. src/search.stet runs the first two, and runs them again for a moon that src/moon.stet finds.
 - src/packer.stet checks the result through the reader, with src/audit.stet, and src/report.stet
   words it.
+- The three src/model*.tests files are the plain model and the plain packer. They call none of the
+  program's code.

@@ -104,7 +104,8 @@ test "any design is packed within the rules, and about as closely as by a plain 
   expect playback.image.size <= 6 + 8 * points
 
   // The search may be an eighth and 1% worse than the plain packer, by the steps that its tolerance
-  // takes and its rounding. It has a point in hand, since it doesn't try every start.
+  // takes and its rounding. It has a point in hand, since it can miss the best route (NOTES.md).
+  // That margin comes from trying some 2,000 random designs, and isn't proved.
   error = Goal.of(sketch).worst_error(played.map(curve => curve.map(level => Int(level))))
   is_close = error <= plain_error(sketch, points - 1) * 1.125 + 10.0
 
