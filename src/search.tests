@@ -51,3 +51,16 @@ test "the day isn't given up for a moon" {
   played = played_for(wanted)
   expect worst_error(wanted, played) == 10 and played[1].all(level => level == 0)
 }
+
+test "light that doesn't fit doesn't take the rest of the day with it" {
+  display = "color display\n07:00 0\n09:00 80\n18:00 80\n20:00 0"
+  refugium = "color refugium\n21:00 0\n22:00 80\n05:00 80\n06:00 0"
+  wanted = design_of(5, "{display}\n{refugium}")
+  played = played_for(wanted)
+  expect played[0][780] >= 790 and played[1].all(level => level == 0)
+}
+
+test "a lamp that's switched on and off comes on with three points" {
+  wanted = design_of(3, "color white\n07:59 0\n08:00 100\n19:59 100\n20:00 0")
+  expect played_for(wanted)[0].any(level => level >= 500)
+}
