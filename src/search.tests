@@ -1,4 +1,4 @@
-import ./day { clock_text }
+import ./day { Minute, after, clock_text, percent_text }
 
 // More points always follow it more closely, so it leaves none over for a moon.
 const daytime = """
@@ -63,4 +63,37 @@ test "light that doesn't fit doesn't take the rest of the day with it" {
 test "a lamp that's switched on and off comes on with three points" {
   wanted = design_of(3, "color white\n07:59 0\n08:00 100\n19:59 100\n20:00 0")
   expect played_for(wanted)[0].any(level => level >= 500)
+}
+
+// Keepers often run several colors at full power, so that's a case of its own. None is as dim as a
+// moon.
+type Power = full | part(Bright)
+type Bright = Int where 100 < it <= 1000
+type Ramp = Int where 1 <= it <= 200
+type Hold = Int where 1 <= it <= 600
+type Scarce = Int where 3 <= it <= 8
+type Lamp { on: Minute, dawn: Ramp, power: Power, hold: Hold, dusk: Ramp }
+
+fn Lamp.level(self) -> Level {
+  if @power is :part(level) { level } else { 1000 }
+}
+
+fn Lamp.keys(self) -> Text {
+  keys = [(0, 0), (@dawn, @level()), (@dawn + @hold, @level()), (@dawn + @hold + @dusk, 0)]
+  keys
+    .map(((elapsed, level)) => "{clock_text(after(@on, elapsed))} {percent_text(level)}\n")
+    .join("")
+}
+
+test "any day has some of its light, and none stays off while three points go unused" (
+  lamps: [Lamp; 3],
+  budget: Scarce,
+) {
+  set_time_limit(120s)
+  var colors = ""
+  for index, lamp in lamps { colors.add("color {index}\n{lamp.keys()}") }
+  points = propose(design_of(budget, colors))
+  peaks = schedule.play(points).map(curve => curve.max() else panic("a day has minutes"))
+  expect [0, 1, 2].any(index => peaks[index] * 2 >= lamps[index].level())
+  expect not peaks.has(0) or budget - points.size < 3
 }
