@@ -37,6 +37,8 @@
   measured from what the keeper asked for.
 - When points are scarce, darkness and the limit win. A color comes on late, goes off early or stays
   off, and the error shows it.
+- Light that doesn't fit doesn't put out the rest. If three points are left over, they go to the stretch
+  of light that's missed most, for its brightness and its length.
 - A design's curves round down to a tenth of a percent, as the controller's fades do. So the first
   minutes of a very gentle dawn are 0, and count as darkness.
 - Dim light is protected. Where a color stays below 10% for an hour each way, the search counts its

@@ -105,6 +105,13 @@ pub fn Stretch.minutes(self) -> List<Minute> {
   List.filled_by(after(@last, -@first) + 1, elapsed => after(@first, elapsed))
 }
 
+// The middle one of its brightest minutes.
+pub fn Stretch.peak_in(self, curve: Curve) -> Minute {
+  highest = @minutes().map(minute => curve[minute]).max() else panic("a stretch has minutes")
+  top = @minutes().filter(minute => curve[minute] == highest)
+  top[top.size / 2]
+}
+
 pub fn lit_stretches(curve: Curve) -> List<Stretch> {
   // Starting in darkness keeps a stretch that crosses midnight in one piece.
   start = curve.find(0) else 0

@@ -19,12 +19,10 @@ pub fn find_all(wanted: Day, limit: Brightness) -> List<Moon> {
   var moons = List<Moon>()
   for color, curve in wanted {
     for lit in audit.lit_stretches(curve) {
-      minutes = lit.minutes()
-      highest = minutes.map(minute => curve[minute]).max() else panic("a stretch has minutes")
-      is_alone = minutes.all(minute => combined[minute] == curve[minute])
-      if curve.has(0) and is_alone and min_peak <= highest <= min(max_peak, limit) {
-        top = minutes.filter(minute => curve[minute] == highest)
-        moons.push(Moon { color, lit, peak: top[top.size / 2] })
+      peak = lit.peak_in(curve)
+      is_alone = lit.minutes().all(minute => combined[minute] == curve[minute])
+      if curve.has(0) and is_alone and min_peak <= curve[peak] <= min(max_peak, limit) {
+        moons.push(Moon { color, lit, peak })
       }
     }
   }
@@ -50,10 +48,7 @@ pub fn Moon.is_kept(self, wanted: Day, played: Day) -> Bool {
 // in order of time, and to keep the lamp dark while the moon is up.
 pub fn Moon.add_to(self, wanted: Day, edit points: List<Point>) {
   for minute in [after(@lit.first, -1), @peak, after(@lit.last, 1)] {
-    if points.all(point => point.minute != minute) {
-      point = schedule.point_at(points, minute)
-      points.insert(points.count(other => other.minute < minute), point)
-    }
+    schedule.split_at(edit points, minute)
   }
 
   minutes = @lit.minutes()

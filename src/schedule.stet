@@ -30,6 +30,13 @@ pub fn point_at(points: [Point], minute: Minute) -> Point {
   Point { minute, levels }
 }
 
+// Makes sure that points in order of time have one at this minute, on the fade that it splits.
+pub fn split_at(edit points: List<Point>, minute: Minute) {
+  if points.any(point => point.minute == minute) { return }
+  point = point_at(points, minute)
+  points.insert(points.count(other => other.minute < minute), point)
+}
+
 // The day that points in order of time are meant to play.
 pub fn play(points: [Point]) -> Day {
   minutes = List.filled_by(day_minutes, minute => point_at(points, minute))

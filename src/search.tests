@@ -57,7 +57,8 @@ test "light that doesn't fit doesn't take the rest of the day with it" {
   refugium = "color refugium\n21:00 0\n22:00 80\n05:00 80\n06:00 0"
   wanted = design_of(5, "{display}\n{refugium}")
   played = played_for(wanted)
-  expect played[0][780] >= 790 and played[1].all(level => level == 0)
+  expect audit.worst_miss([wanted.curves[0]], [played[0]]).error <= 100
+  expect played[1].all(level => level == 0)
 }
 
 test "a lamp that's switched on and off comes on with three points" {

@@ -1,12 +1,17 @@
 // Improves a route by small moves. A route's points sit on the curves, so its fades all cut the
 // inside of each bend. Letting the points leave the curves spreads the error to both sides.
 
-import ./day { Level, PointCount, Span, after, fade, full_level, span_between }
+import ./audit { Stretch }
+import ./day { Level, Minute, PointCount, Span, after, fade, full_level, span_between }
 import ./schedule { Point, next_index, previous_index }
 import ./target { Target }
 
 const level_steps = [16, -16, 4, -4, 1, -1]
 const minute_steps = [16, -16, 4, -4, 1, -1]
+
+// A minute costs a high power of its error. Their sum is ruled by the worst minutes, but unlike a
+// maximum it still rewards a move that only helps the others.
+const error_power = 8
 
 // Tuning stops when a pass over all the points leaves this share of the cost.
 const settled_share = 0.995
@@ -30,7 +35,7 @@ pub fn tune(target: Target, take points: List<Point>, budget: PointCount) -> Lis
   }
 
   tuner.settle()
-  while tuner.points.size < budget and tuner.add_point() {}
+  while tuner.points.size < budget and (tuner.light_lost_stretch(budget) or tuner.add_point()) {}
   tuner.settle()
   tuner.points.sorted_by(point => point.minute)
 }
@@ -41,6 +46,45 @@ fn Tuner.settle(edit self) {
     for index in 0..@points.size { @tune_point(index) }
     if @total_cost() >= cost_before * settled_share { return }
   }
+}
+
+// A route leaves off all the light that's within its tolerance, however wide other light has made
+// that. One more point can't bring a stretch back, since it needs a dark one on each side, so this
+// adds all three to the costliest. Returns false if they don't fit in the budget, or don't gain.
+fn Tuner.light_lost_stretch(edit self, budget: PointCount) -> Bool {
+  var points = @points.sorted_by(point => point.minute)
+  lost = costliest_lost(@target, points) else return false
+
+  // A lone point plays the same wherever it is, so it can be one of the three.
+  if points.size == 1 { points[0].minute = lost.peak }
+  minutes = [lost.peak, after(lost.lit.first, -1), after(lost.lit.last, 1)]
+  for minute in minutes { schedule.split_at(edit points, minute) }
+  if points.size > budget { return false }
+
+  indexes = minutes.map(minute => points.count(point => point.minute < minute))
+  cost_before = @total_cost()
+  unlit = replace(edit @points, points)
+  for index in indexes { @tune_point(index) }
+  if @points[indexes[0]].levels[lost.color] > 0 and @total_cost() < cost_before { return true }
+  @points = unlit
+  false
+}
+
+// A stretch of the target's light that never comes on.
+type Lost { color: Size, lit: Stretch, peak: Minute, cost: F64 }
+
+fn costliest_lost(target: Target, points: [Point]) -> Lost? {
+  played = schedule.play(points)
+  var found = List<Lost>()
+  for color, aims in target.colors {
+    curve = aims.map(aim => aim.level)
+    for lit in audit.lost_stretches(curve, played[color]) {
+      cost = lit.minutes().sum(minute => aims[minute].error_of(0).powi(error_power))
+      found.push(Lost { color, lit, peak: lit.peak_in(curve), cost })
+    }
+  }
+
+  found.max_by(lost => lost.cost)
 }
 
 // Splits the worst fade that gains from it, at its worst minute. Returns false if none gains.
@@ -142,12 +186,11 @@ fn Tuner.cost_around(self, index: Size, color: Size) -> F64 {
   @fade_cost(previous_index(index, @points.size), color) + @fade_cost(index, color)
 }
 
-// The cost of one color in the fade that starts at a point. A high power of the error is ruled by
-// the worst minutes, but unlike a maximum it still rewards a move that only helps the others.
+// The cost of one color in the fade that starts at a point.
 fn Tuner.fade_cost(self, index: Size, color: Size) -> F64 {
   var cost = 0.0
   @each_error(index, color, (_, error) => {
-    cost += error.powi(8) * if error > @ceiling { over_ceiling_factor } else { 1.0 }
+    cost += error.powi(error_power) * if error > @ceiling { over_ceiling_factor } else { 1.0 }
   })
 
   cost
