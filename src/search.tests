@@ -66,6 +66,12 @@ test "a lamp that's switched on and off comes on with three points" {
   expect played_for(wanted)[0].any(level => level >= 500)
 }
 
+test "a spare point goes to the light that's on, if it's no use to the light that's off" {
+  main = "color main\n02:00 0\n03:00 80\n08:00 80\n10:00 0"
+  evening = "color evening\n16:00 0\n18:00 50\n21:00 50\n00:00 0"
+  expect propose(design_of(4, "{main}\n{evening}")).all(point => 120 <= point.minute <= 600)
+}
+
 // Keepers often run several colors at full power, so that's a case of its own. None is as dim as a
 // moon.
 type Power = full | part(Bright)
