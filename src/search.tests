@@ -92,15 +92,30 @@ fn Lamp.keys(self) -> Text {
     .join("")
 }
 
+fn colors_of(lamps: [Lamp]) -> Text {
+  var colors = ""
+  for index, lamp in lamps { colors.add("color {index}\n{lamp.keys()}") }
+  colors
+}
+
 test "any day has some of its light, and none stays off while three points go unused" (
   lamps: [Lamp; 3],
   budget: Scarce,
 ) {
   set_time_limit(120s)
-  var colors = ""
-  for index, lamp in lamps { colors.add("color {index}\n{lamp.keys()}") }
-  points = propose(design_of(budget, colors))
+  points = propose(design_of(budget, colors_of(lamps)))
   peaks = schedule.play(points).map(curve => curve.max() else panic("a day has minutes"))
   expect [0, 1, 2].any(index => peaks[index] * 2 >= lamps[index].level())
   expect not peaks.has(0) or budget - points.size < 3
+}
+
+type Few = Int where 2 <= it <= 6
+
+test "any schedule needs each of its points" (lamps: [Lamp; 2], budget: Few) {
+  set_time_limit(120s)
+  points = propose(design_of(budget, colors_of(lamps)))
+  for point in points {
+    others = points.filter(other => other != point)
+    expect others.is_empty() or schedule.play(others) != schedule.play(points)
+  }
 }
