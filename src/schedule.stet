@@ -37,6 +37,41 @@ pub fn split_at(edit points: List<Point>, minute: Minute) {
   points.insert(points.count(other => other.minute < minute), point)
 }
 
+// Whether the day would play just the same without this point.
+pub fn is_idle(points: [Point], index: Size) -> Bool {
+  if points.size == 1 { return false }
+
+  (from, middle) = (points[previous_index(index, points.size)], points[index])
+  to = points[next_index(index, points.size)]
+  first = span_between(from.minute, middle.minute)
+  second = span_between(middle.minute, to.minute)
+  for color, level in middle.levels {
+    for elapsed in 0..first + second {
+      played = if elapsed < first {
+        fade(from.levels[color], level, first, elapsed)
+      } else {
+        fade(level, to.levels[color], second, elapsed - first)
+      }
+
+      without = fade(from.levels[color], to.levels[color], first + second, elapsed)
+      if played != without { return false }
+    }
+  }
+
+  true
+}
+
+pub fn without_idle_points(take points: List<Point>) -> List<Point> {
+  for index in 0..points.size {
+    if is_idle(points, index) {
+      points.remove(index)
+      return without_idle_points(points)
+    }
+  }
+
+  points
+}
+
 // The day that points in order of time are meant to play.
 pub fn play(points: [Point]) -> Day {
   minutes = List.filled_by(day_minutes, minute => point_at(points, minute))

@@ -26,8 +26,8 @@ type Tuner {
   ceiling: F64,         // the route's own worst weighted error, which tuning mustn't pass
 }
 
-// Returns the points in order of time, with more of them if that helps and the budget has room.
-// The points that it starts from have to keep the darkness, as a route's do.
+// Returns the points in order of time, with more of them if that helps and the budget has room, and
+// none that's idle. The points that it starts from have to keep the darkness, as a route's do.
 pub fn tune(target: Target, take points: List<Point>, budget: PointCount) -> List<Point> {
   var tuner = Tuner { target, points, ceiling: 0.0 }
   for index in 0..tuner.points.size {
@@ -37,7 +37,7 @@ pub fn tune(target: Target, take points: List<Point>, budget: PointCount) -> Lis
   tuner.settle()
   while tuner.points.size < budget and (tuner.light_lost_stretch(budget) or tuner.add_point()) {}
   tuner.settle()
-  tuner.points.sorted_by(point => point.minute)
+  schedule.without_idle_points(tuner.points.sorted_by(point => point.minute))
 }
 
 fn Tuner.settle(edit self) {
@@ -97,7 +97,9 @@ fn Tuner.add_point(edit self) -> Bool {
     unsplit = copy @points
     @points.insert(index + 1, @point_in_fade(index, max(worst[index].elapsed, 1)))
     for near in [index + 1, index, next_index(index + 1, @points.size)] { @tune_point(near) }
-    if @total_cost() < cost_before { return true }
+
+    // The cost can also fall because a neighbor moved, or just by being added up in another order.
+    if @total_cost() < cost_before and not schedule.is_idle(@points, index + 1) { return true }
     @points = unsplit
   }
 
