@@ -36,6 +36,28 @@ test "with too few points, darkness wins" {
   expect playback.audit.worst.error == 900 and playback.audit.peak == 0
 }
 
+test "two points follow a color that's only dark for a moment" {
+  colors = """
+    color a
+    08:07 22.6
+    13:20 97 smooth
+    color b
+    00:02 27.2 smooth
+    00:05 29.8
+    03:48 1.5
+    07:04 30.3
+    14:31 77.6 smooth
+    22:08 66.9 smooth
+    00:00 1.5 smooth
+    color c
+    06:54 0
+    01:27 73.4
+    """
+  wanted = design.parse("points 2\nlimit 133\n{colors}")
+  played = packed(wanted).played
+  expect error_apart_from_dimming(wanted, played) <= 239 and not loses_light(wanted, played)
+}
+
 test "a design that's over the limit is played at the limit" {
   playback = packed(design.parse("points 4\nlimit 90\ncolor a\n0:00 100\ncolor b\n0:00 50"))
   expect playback.played[0].all(level => level == 600)
