@@ -1,7 +1,7 @@
 import ./day { Level, Minute, clock_text, percent_text }
 import ./design
 import ./legacy { BadImage, Legacy }
-import ./model { Budget, Color, Limit, Sketch }
+import ./model { Budget, Color, Key, Limit, Sketch }
 import ./model_packer { Goal, plain_error }
 import ./moon
 import ./target
@@ -125,15 +125,44 @@ test "any design is packed within the rules, and about as closely as by a plain 
   expect playback.audit.worst.error == worst
   expect playback.image.size <= 6 + 8 * points
 
+  expect_close(sketch, wanted, played)
+}
+
+fn expect_close(sketch: Sketch, wanted: Design, played: Day) {
   // The search may be an eighth and 1% worse than the plain packer, by the steps that its tolerance
-  // takes and its rounding. It has a point in hand, since it can miss the best route (NOTES.md).
-  // That margin comes from trying some 2,000 random designs, and isn't proved.
+  // takes and its rounding.
   error = Goal.of(sketch).worst_error(played.map(curve => curve.map(level => Int(level))))
-  is_close = error <= plain_error(sketch, points - 1) * 1.125 + 10.0
+  is_close = error <= plain_error(sketch, sketch.points) * 1.125 + 10.0
 
   // Points that are set aside for a moon may cost the day more than that, up to 10%.
-  has_moon = not moon.find_all(wanted.curves, limit).is_empty()
+  has_moon = not moon.find_all(wanted.curves, wanted.limit).is_empty()
   expect is_close or (has_moon and error_apart_from_dimming(wanted, played) <= 100)
+}
+
+// With so few points the tolerance is wide, and a color that just touches 0 needs one at that time.
+type FewPoints = Int where 2 <= it <= 4
+
+test "any design with very few points is packed about as closely as by a plain packer" (
+  levels: [[DayLevel; 3]; 3],
+  offsets: [Minute; 3],
+  dark_at: Minute,
+  points: FewPoints,
+) {
+  set_time_limit(120s)
+  colors = List.filled_by(3, color => {
+    keys = List.filled_by(3, index => Key {
+      minute: (offsets[color] + index * 480) % 1440,
+      light: :lit(levels[color][index]),
+      is_smooth: false,
+    })
+
+    dark = Key { minute: dark_at, light: :dark, is_smooth: false }
+    Color { first: if color == 0 { dark } else { keys[0] }, others: keys }
+  })
+
+  sketch = Sketch { first: colors[0], others: [colors[1], colors[2]], points, limit: 3000 }
+  wanted = design.parse(sketch.text())
+  expect_close(sketch, wanted, packed(wanted).played)
 }
 
 // Gentle fades stay on one level for minutes at a time, so dim levels are a case of their own.
