@@ -8,10 +8,6 @@
 - **May a moon cost 0.1% more than rule 8 allows?** If it rises or sets while the day's last or first
   fade is under way, its point splits that fade, which may round down by another 0.1%. Should that
   make 10.0% into 10.1%, and tuning not win it back, the moon is given up. No such design was found.
-- **How close must a day that doesn't fit be?** The spec gives no figure. A route's points turn a color
-  off wherever the tolerance allows, so that colors can share their dark points. With 2 to 5 points
-  the tolerance is wide, and that can hide a much better schedule. The worst case found is off by 68.8%
-  with 2 points, where 23.9% is possible. Also searching without that rule would take longer.
 
 ## Rules that must always hold
 1. When I ask for a color to be dark, it's completely dark.

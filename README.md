@@ -87,8 +87,8 @@ every minute, midnight included, is the fade that was planned. That a schedule p
 - That a day which fits is played exactly, and that a moon gets its three points.
 - How closely the search follows the curves. The example has to stay within 3.9%, and twelve fixed
   days within about 2% of today's average errors. A drawn design may be at most an eighth and 1% worse
-  than a plain packer's best with one point fewer, unless it has a moon and is within 10%. The search
-  finds a good schedule, but not always the best one, and with very few points it can be far from it.
+  than a plain packer's best with as many points, unless it has a moon and is within 10%. The search
+  finds a good schedule, but not always the best one.
 
 ## The code
 - legacy/ has the older C packer and reader, and reef.h there describes the schedule's bytes.

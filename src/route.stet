@@ -8,36 +8,53 @@ import ./day { Level, Minute, PointCount, Span, after, day_minutes }
 import ./schedule { Point }
 import ./target { Aim, Target }
 
-// A route is a loop, so it has to be tried from several starts. Unless it's to be exact, more than
-// this many gains little.
+// A route is a loop, so it has to be tried from several starts. While the tolerance is being
+// widened, more than this many gains little.
 const max_starts = 32
+
+// Where a route's points sit. Turning a color off wherever its corridor allows lets colors whose
+// darkness ends at slightly different times share one point. But it also rules out the fades that
+// need that color on, which in a wide corridor can be all the good ones.
+type Placement = on_curves | off_if_allowed
 
 // The levels that a color may have in one minute, and the one that a point there would give it.
 type Corridor { low: Int, level: Level, high: Int }
 
-// Returns at most `budget` points, in order of time. If any that few play the target exactly, these
-// do.
-pub fn choose(target: Target, budget: PointCount) -> List<Point> {
-  // A wider tolerance sometimes needs more points, so a binary search could miss an exact fit. This
+// Returns one or two routes of at most `budget` points, in order of time. No route on the curves
+// keeps to a narrower tolerance than the last, so if any plays the target exactly, that one does.
+pub fn choose(target: Target, budget: PointCount) -> List<List<Point>> {
+  var tolerance = 0, too_narrow = List<Int>()
+  var points = route_within(target, tolerance, :on_curves)
+
+  // A wider tolerance sometimes needs more points, so a binary search could miss a close fit. This
   // ends, since at 100% every color may stay off all day, which takes one point.
-  var tolerance = 0
-  loop {
-    points = route_within(target, tolerance)
-    if points.size <= budget { return points }
+  while points.size > budget {
+    too_narrow.push(tolerance)
     tolerance += 1 + tolerance / 8
+    points = route_within(target, tolerance, :off_if_allowed)
   }
+
+  // Points on the curves may do better. If they can't keep to a tolerance, they can't to any below.
+  var closest: List<Point>? = none
+  for narrower in reverse too_narrow {
+    closer = route_within(target, narrower, :on_curves)
+    if closer.size > budget { break }
+    closest = closer
+  }
+
+  if closest is some(on_curves) { [points, on_curves] } else { [points] }
 }
 
-fn route_within(target: Target, tolerance: Int) -> List<Point> {
-  corridors = target.colors.map(aims => aims.map(aim => corridor_around(aim, tolerance)))
+fn route_within(target: Target, tolerance: Int, placement: Placement) -> List<Point> {
+  corridors = target.colors.map(aims => aims.map(aim => corridor_around(aim, tolerance, placement)))
 
   // A color that's off at every point allows every fade, and is the slowest kind to look through.
   lit = corridors.filter(color => color.any(corridor => corridor.level > 0))
   fades = List.filled_by(day_minutes, start => allowed_fades(lit, start))
 
-  // An exact route may have no choice of minutes, so none of its starts may be skipped.
+  // A route on the curves may have no choice of minutes, so none of its starts may be skipped.
   starts = possible_starts(fades)
-  stride = if tolerance == 0 { 1 } else { starts.size.ceil_div(max_starts) }
+  stride = if placement is :on_curves { 1 } else { starts.size.ceil_div(max_starts) }
   var best = shortest_route(fades, starts[0])
   for index in stride..starts.size by stride {
     if best.size == 1 { break }
@@ -48,14 +65,12 @@ fn route_within(target: Target, tolerance: Int) -> List<Point> {
   best.sorted().map(minute => Point { minute, levels: corridors.map(color => color[minute].level) })
 }
 
-fn corridor_around(aim: Aim, tolerance: Int) -> Corridor {
+fn corridor_around(aim: Aim, tolerance: Int, placement: Placement) -> Corridor {
   slack = (F64(tolerance) / aim.weight).ceil().to_int() else panic("a weight is at least 1")
   low = aim.level - slack
   high = if aim.is_dark { 0 } else { aim.level + slack }
-
-  // A point turns a color off wherever it may. Colors whose darkness ends at slightly different
-  // times can then share one point.
-  Corridor { low, level: if low <= 0 { 0 } else { aim.level }, high }
+  is_off = placement is :off_if_allowed and low <= 0
+  Corridor { low, level: if is_off { 0 } else { aim.level }, high }
 }
 
 // The spans of the fades that may begin at `start`, shortest first.

@@ -2,7 +2,7 @@ import ./design
 
 fn times_for(budget: PointCount, colors: Str) -> List<Minute> {
   parsed = design.parse("points {budget}\nlimit 200\n{colors}")
-  choose(Target.of(parsed.curves, parsed.limit), budget).map(point => point.minute)
+  choose(Target.of(parsed.curves, parsed.limit), budget)[0].map(point => point.minute)
 }
 
 test "the corners of straight fades are found, and no more points are used" {

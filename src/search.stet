@@ -54,7 +54,10 @@ pub fn propose(design: Design) -> List<Point> {
 
 fn fit(wanted: Day, limit: Brightness, budget: PointCount) -> List<Point> {
   aims = Target.of(wanted, limit)
-  tuner.tune(aims, route.choose(aims, budget), budget)
+
+  // The closer route isn't always the closer one after tuning.
+  tuned = route.choose(aims, budget).map(points => tuner.tune(aims, points, budget))
+  tuned.min_by(points => tuner.worst_error(aims, points)) else panic("there's always a route")
 }
 
 // Which moons to set points aside for, likeliest first.

@@ -29,15 +29,20 @@ type Tuner {
 // Returns the points in order of time, with more of them if that helps and the budget has room, and
 // none that's idle. The points that it starts from have to keep the darkness, as a route's do.
 pub fn tune(target: Target, take points: List<Point>, budget: PointCount) -> List<Point> {
-  var tuner = Tuner { target, points, ceiling: 0.0 }
-  for index in 0..tuner.points.size {
-    tuner.ceiling = max(tuner.ceiling, tuner.worst_in(index).error)
-  }
-
+  ceiling = worst_error(target, points)
+  var tuner = Tuner { target, points, ceiling }
   tuner.settle()
   while tuner.points.size < budget and (tuner.light_lost_stretch(budget) or tuner.add_point()) {}
   tuner.settle()
   schedule.without_idle_points(tuner.points.sorted_by(point => point.minute))
+}
+
+// The worst weighted error of points that are in order round the clock.
+pub fn worst_error(target: Target, take points: List<Point>) -> F64 {
+  tuner = Tuner { target, points, ceiling: F64.infinity() }
+  var worst = 0.0
+  for index in 0..tuner.points.size { worst = max(worst, tuner.worst_in(index).error) }
+  worst
 }
 
 fn Tuner.settle(edit self) {

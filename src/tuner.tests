@@ -20,7 +20,7 @@ const arch = "color white\n08:00 0\n13:00 90 smooth\n18:00 0 smooth"
 
 test "tuning lowers a route's worst error on a smooth curve" {
   wanted = design_of(each(6, 10), 100, arch)
-  rough = route.choose(Target.of(wanted.curves, wanted.limit), wanted.points)
+  rough = route.choose(Target.of(wanted.curves, wanted.limit), wanted.points)[0]
   expect audit_of(wanted, tuned(wanted, rough)).worst.error < audit_of(wanted, rough).worst.error
 }
 
@@ -43,7 +43,7 @@ test "a level isn't raised past the limit, though that would follow the curve be
 
 test "spare points go where the error is" {
   wanted = design_of(9, 100, arch)
-  rough = route.choose(Target.of(wanted.curves, wanted.limit), 3)
+  rough = route.choose(Target.of(wanted.curves, wanted.limit), 3)[0]
   points = tuned(wanted, rough)
   expect points.size == 9 and points.all(each => 480 <= each.minute <= 1080)
   expect audit_of(wanted, points).worst.error * 3 < audit_of(wanted, rough).worst.error
