@@ -5,9 +5,19 @@
   five, and if they can't all be kept, the fewest stretches of light are lost. Every choice of moons
   costs a search, so with six or more, points are only set aside for one that was missed, for all that
   were missed, or for them all. A moon that fits can then still be dropped, with the usual warning.
+  That happens in about one in forty tight designs with six to eight moons. Trying every choice would
+  double the time for each moon.
 - **May a moon cost 0.1% more than rule 8 allows?** If it rises or sets while the day's last or first
   fade is under way, its point splits that fade, which may round down by another 0.1%. Should that
-  make 10.0% into 10.1%, and tuning not win it back, the moon is given up. No such design was found.
+  make 10.0% into 10.1%, and tuning not win it back, the moon is given up. That didn't happen in any
+  of 418 designs that were made to sit at just 10.0%.
+- **Is a bright flash worth more than a whole day?** The search goes by the worst error first. So if
+  five points can't play both a day at 80% and a one-minute flash at 90%, it keeps the flash and warns
+  that the day stays off. It could go by the amount of light, and report a larger worst error.
+- **Should light that barely comes on get a warning?** Only a stretch that's never above 0 does. With
+  scarce points, a color that's wanted at 72% can play at 0.2%, and then only the errors show it.
+- **Is a night light of 0.1% owed anything?** Rule 8 starts at 1%, and tuning steps over 0.1%. So beside
+  a day that isn't exact, a steady 0.1% stays off, with the warning, though it would cost no points.
 
 ## Rules that must always hold
 1. When I ask for a color to be dark, it's completely dark.

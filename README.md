@@ -52,17 +52,17 @@ while the other colors are dark, reaches at least half its peak whenever the res
 three points and stay within 10%. NOTES.md has the exact rule, and its limits.
 
 The new packer's error can be larger than the old one's when points are scarce, since it spends some
-on keeping the dark and the moon, which the old one doesn't. A design like the example packs in under
-a second, and one with 255 colors and one point takes about 80 seconds. If a moon is hard to keep, the
-search is run again: once more for one moon, and up to 31 times more for five.
+on keeping the dark, the moon and other dim light, which the old one doesn't. A design like the example
+packs in under a second, and one with 255 colors and one point takes a minute or two. If a moon is
+hard to keep, the search is run again: once more for one moon, and up to 31 times more for five.
 
 ## What's proved, checked and tested
 
 **Proved**
 - The only thing that's ever saved is a schedule that passed the checks below, against the design
   that was parsed from the text of your DESIGN file. It's saved to SCHEDULE, and only after the system
-  has said that that file isn't the design. A run that exits with 0 has saved it and printed a report,
-  unless you asked for help.
+  has said that that file isn't the design. A run that accepts its arguments and exits with 0 has
+  saved it and printed a report. That wrong arguments exit with 2 is only tested.
 - The report is given two playbacks by the C reader: one of the bytes that were saved, and one of what
   the C packer made of that same design, with its points and its limit.
 - The worst error in each packer's column of the summary is the largest in any color and minute of its
@@ -70,7 +70,7 @@ search is run again: once more for one moon, and up to 31 times more for five.
   table's cells, and that the table is printed. A library lays the cells out.
 - A color's curve is at each level that was read at that level's time, and stays between that and the
   next until the next time. So between two 0s it's dark. Reading the times and levels from the text,
-  and a fade's exact shape, are only tested.
+  putting each curve under its color's name, and a fade's exact shape, are only tested.
 - Whatever the search proposes, the final points keep every dark minute dark and stay within the
   limit, all through every fade, if the fades are straight and round down.
 - A schedule that passed the checks below has no jump at midnight. No color moves by more than a
@@ -85,6 +85,7 @@ every minute, midnight included, is the fade that was planned. That a schedule p
   drawn designs, the curves and every byte of both reports are compared with a plain model's.
 - That a crash leaves the old schedule or the new one.
 - That a day which fits is played exactly, and that a moon gets its three points.
+- That light which doesn't fit doesn't put out the rest, and that no point is spent on nothing.
 - How closely the search follows the curves. The example has to stay within 3.9%, and twelve fixed
   days within about 2% of today's average errors. A drawn design may be at most an eighth and 1% worse
   than a plain packer's best with as many points, unless it has a moon and is within 10%. The search
