@@ -228,6 +228,35 @@ test "a run that fails says why, and leaves the files alone" with scenarios {
   })
 }
 
+const not_a_schedule = "reefpack: the SCHEDULE file isn't a schedule, so it wasn't replaced\n"
+
+test "another design that's given as SCHEDULE is left, and still packs" with scenarios {
+  expected = """
+    The schedule uses 3 of 3 points, in 18 bytes.
+
+    time    blue
+    08:00   0.0%
+    13:00  60.0%
+    18:00   0.0%
+
+                                  old packer  new packer
+    worst error                        45.0%        0.0%
+      in                                blue           -
+      at                               13:00           -
+    mean error                        10.50%       0.00%
+    minutes of light in darkness         359           0
+    highest combined brightness        24.0%       60.0%
+
+    """
+  with_tool(() => {
+    write_file("summer.txt", "points 3\nlimit 100\ncolor blue\n06:00 0\n13:00 90\n21:00 0\n")
+    write_file("winter.txt", "points 3\nlimit 100\ncolor blue\n08:00 0\n13:00 60\n18:00 0\n")
+    expect run_command("summer.txt winter.txt")
+      == CommandResult { exit_code: 2, stderr: not_a_schedule }
+    expect run_command("winter.txt schedule.bin") == CommandResult { stdout: expected }
+  })
+}
+
 test "it explains how to run it" with scenarios {
   with_tool(() => {
     expect run_command("--help").stdout.contains("usage")
