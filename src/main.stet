@@ -38,6 +38,20 @@ claim before io.save(path, _) {
   any io.read_text(source, _) returned _ { io.is_same_file(source, path) returned false }
 }
 
+// An ordinary file is only replaced if, when it was read, it was empty or began with "RL".
+claim before io.save(path, _) {
+  any io.stat(examined) returned found {
+    examined == path
+      and if found is some(stat) and stat.kind is :file {
+        every contents: List<u8> {
+          if io.holds(path.display(), contents) {
+            contents.size == 0 or (contents.size >= 2 and contents[0] == 'R' and contents[1] == 'L')
+          }
+        }
+      }
+  }
+}
+
 claim never uses files except [io.read_text, io.is_same_file, io.save]
 
 // Whether these are the two packers' playbacks of the keeper's design, and the new one was saved.

@@ -257,6 +257,32 @@ test "another design that's given as SCHEDULE is left, and still packs" with sce
   })
 }
 
+// Few letters, so that a drawn file often begins as a schedule does, or nearly.
+table Letter | byte: u8 {
+  upper_r    | 'R'
+  upper_l    | 'L'
+  lower_l    | 'l'
+  zero       | 0
+}
+
+test "any file is replaced if it's empty or begins with RL, and otherwise left" (
+  letters: List<Letter>,
+  by_minute: Bool,
+) with scenarios {
+  set_time_limit(120s)
+  contents = letters.map(letter => letter.byte)
+  with_tool(() => {
+    write_file("mine", contents)
+    ran = run_command(if by_minute { "triangle mine --minutes" } else { "triangle mine" })
+    left = read_file_bytes("mine") else panic("it's always there")
+    if contents.is_empty() or contents.starts_with("RL") {
+      expect ran.exit_code == 0 and legacy.play(left) == design.parse(triangle).curves
+    } else {
+      expect ran == CommandResult { exit_code: 2, stderr: not_a_schedule } and left == contents
+    }
+  })
+}
+
 test "it explains how to run it" with scenarios {
   with_tool(() => {
     expect run_command("--help").stdout.contains("usage")
