@@ -32,6 +32,7 @@
    within the limit, and sets, all while the other colors are dark. If the design without it packs in
    three fewer points to a worst error of at most 10%, with no light lost, then in the whole design it
    reaches at least half its peak, and the worst error is at most 10%. Both are apart from dimming.
+9. No file of mine is replaced unless it's empty or begins as a schedule does.
 
 ## Other rules
 - The controller's format is the one in legacy/reef.h: levels in tenths of a percent, straight fades
@@ -57,6 +58,7 @@
 - If several minutes tie for the worst error, the earliest is named.
 - A schedule has fewer points than are allowed if no more would help the search.
 - The same design always gives the same schedule.
-- An existing schedule is replaced. It's saved before the report is printed, so it stays if printing
-  fails.
+- A mistake in the design, and SCHEDULE being DESIGN, are reported before a SCHEDULE file that isn't a
+  schedule. That file is looked at just before the save, and isn't locked in between.
+- The schedule is saved before the report is printed, so it stays if printing fails.
 - Only the new packer's schedule is saved.

@@ -25,8 +25,12 @@ every minute of your design and of both playbacks as CSV, in place of that summa
 
     tmp/main examples/reef.txt tmp/reef.bin --minutes > tmp/minutes.csv
 
-It exits with 1 for a mistake in the design, 2 for wrong arguments or a design that can't be read, 3
-if it can't write, and 4 if the schedule fails its playback, which would be a bug.
+If SCHEDULE is an ordinary file, or a link to one, it's only replaced if it's empty or begins with
+`RL`, as a schedule does. Otherwise it's left as it is, and no report is printed.
+
+It exits with 1 for a mistake in the design; 2 for wrong arguments, a design that can't be read or a
+SCHEDULE file that isn't a schedule; 3 if it can't read that file or can't write; and 4 if the schedule
+fails its playback, which would be a bug.
 
 ## A design
 
@@ -63,6 +67,8 @@ hard to keep, the search is run again: once more for one moon, and up to 31 time
   that was parsed from the text of your DESIGN file. It's saved to SCHEDULE, and only after the system
   has said that that file isn't the design. A run that accepts its arguments and exits with 0 has
   saved it and printed a report. That wrong arguments exit with 2 is only tested.
+- An ordinary file is only replaced if it was empty or began with `RL` when it was read. That such a
+  file is replaced, and the message and exit code for any other, are only tested.
 - The report is given two playbacks by the C reader: one of the bytes that were saved, and one of what
   the C packer made of that same design, with its points and its limit.
 - The worst error in each packer's column of the summary is the largest in any color and minute of its

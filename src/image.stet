@@ -2,11 +2,14 @@
 
 import ./schedule { Point }
 
+// Every image begins with these bytes.
+pub const signature: [u8; 2] = ['R', 'L']
+
 pub fn encode(points: [Point]) -> List<u8> {
   // The controller is told of just these points.
   claim result.size > 3 and result[3] == points.size
 
-  var image: List<u8> = ['R', 'L', u8(points[0].levels.size), u8(points.size)]
+  var image: List<u8> = [signature[0], signature[1], u8(points[0].levels.size), u8(points.size)]
   for point in points {
     image.put_le16(u16(point.minute))
     for level in point.levels { image.put_le16(u16(level)) }

@@ -6,6 +6,7 @@ import cli
 import io
 import system
 import ./design
+import ./image
 import ./packer
 import ./report
 
@@ -52,7 +53,7 @@ claim before io.save(path, _) {
   }
 }
 
-claim never uses files except [io.read_text, io.is_same_file, io.save]
+claim never uses files except [io.read_text, io.is_same_file, may_replace, io.save]
 
 // Whether these are the two packers' playbacks of the keeper's design, and the new one was saved.
 spec fn are_compared(
@@ -110,13 +111,30 @@ fn read_design(options: Options) -> design.Design {
   }
 }
 
-fn save_schedule(options: Options, image: [u8]) {
+// Only an ordinary file has anything to lose, and reading a pipe or a device could wait forever.
+fn may_replace(path: Path) -> Bool {
+  claim never uses files except [io.stat, io.open, io.File.read_at]
+
+  stat = io.stat(path) else return true
+  if stat.kind is not :file { return true }
+
+  var start: [u8; 2] = [0, 0]
+  count = io.open(path).read_at(0, edit start)
+  count == 0 or start[..count] == image.signature
+}
+
+fn save_schedule(options: Options, bytes: [u8]) {
   {
     if io.is_same_file(options.design.path(), options.schedule.path()) {
       fail Failure { status: :bad_usage, message: "the schedule would overwrite the design" }
     }
 
-    io.save(options.schedule.path(), image)
+    if not may_replace(options.schedule.path()) {
+      message = "the SCHEDULE file isn't a schedule, so it wasn't replaced"
+      fail Failure { status: :bad_usage, message }
+    }
+
+    io.save(options.schedule.path(), bytes)
   } catch io.Error(e) {
     fail Failure { status: :write_failed, message: "{e}" }
   }

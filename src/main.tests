@@ -1,4 +1,5 @@
 // These tests run the real main, and the real C code, on a simulated machine.
+import file_details
 import server/scenarios { CommandResult, check_all_or_nothing, check_concurrent }
 import server/scenarios { read_file, read_file_bytes, run_command, write_file }
 import ./legacy
@@ -7,9 +8,10 @@ import ./model_report
 
 const triangle = "points 3\nlimit 100\ncolor blue\n07:00 0\n12:00 90\n19:00 0\n"
 const steady = "points 1\nlimit 90\ncolor blue\n12:00 100\ncolor white\n12:00 50\n"
+const yesterday = "RL, and the rest of yesterday's schedule"
 
 fn with_tool(scene: fn()) {
-  files: List<(Str, [u8])> = [("triangle", triangle), ("steady", steady), ("out", "yesterday's")]
+  files: List<(Str, [u8])> = [("triangle", triangle), ("steady", steady), ("out", yesterday)]
   scenarios.run(main, autostart: false, files: files, scene)
 }
 
@@ -220,11 +222,12 @@ test "a run that fails says why, and leaves the files alone" with scenarios {
       ("typo out", u8(1), "line 4: a time must be from 00:00 to 23:59"),
       ("empty out", u8(1), "there's no points line, such as: points 12"),
       ("missing out", u8(2), `"missing": no such file or folder`),
+      ("typo steady", u8(1), "line 4: a time must be from 00:00 to 23:59"),
       ("triangle ./triangle", u8(2), "the schedule would overwrite the design"),
       ("triangle nowhere/out", u8(3), `"nowhere/out": no such file or folder`),
     )
     expect run_command(arguments) == CommandResult { exit_code, stderr: "reefpack: {message}\n" }
-    expect read_file("out") == "yesterday's" and read_file("triangle") == triangle
+    expect read_file("out") == yesterday and read_file("triangle") == triangle
   })
 }
 
@@ -280,6 +283,18 @@ test "any file is replaced if it's empty or begins with RL, and otherwise left" 
     } else {
       expect ran == CommandResult { exit_code: 2, stderr: not_a_schedule } and left == contents
     }
+  })
+}
+
+test "a file that can be written but not read is left" with scenarios {
+  with_tool(() => {
+    scenarios.main_host().edit_disk(disk => {
+      with Fs, Disk, FileInfo, FileControl = edit disk { file_details.chmod("out", 0o200) }
+    })
+
+    expect run_command("triangle out")
+      == CommandResult { exit_code: 3, stderr: "reefpack: \"out\": access is denied\n" }
+    expect read_file("out") == yesterday
   })
 }
 

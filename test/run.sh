@@ -52,6 +52,24 @@ expect_exit 2 "$PROGRAM" design link
 expect_text err 'would overwrite the design'
 cmp design "$example"
 
+# A link counts as the file that it leads to.
+cp design winter
+ln -s winter to-winter
+expect_exit 2 "$PROGRAM" design to-winter
+expect_text err "isn't a schedule"
+test ! -s out
+cmp winter design
+
+printf RL > winter
+expect_exit 0 "$PROGRAM" design to-winter
+test -L to-winter
+cmp winter schedule
+
+# What isn't an ordinary file isn't read, which for a pipe would wait forever.
+expect_exit 0 "$PROGRAM" design /dev/null
+mkfifo pipe
+expect_exit 3 "$PROGRAM" design pipe
+
 expect_exit 2 "$PROGRAM" missing schedule
 expect_text err 'no such file or folder'
 
