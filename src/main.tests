@@ -196,6 +196,93 @@ test "it says when a color is lost" with scenarios {
   })
 }
 
+test "it says when a color barely comes on" with scenarios {
+  text = """
+    points 6
+    limit 300
+    color blue
+    07:00 0
+    08:00 60
+    20:00 60
+    21:00 0
+    color white
+    09:00 0
+    10:00 30
+    18:00 30
+    19:00 0
+    """
+  expected = """
+    The schedule uses 6 of 6 points, in 42 bytes.
+
+    time    blue  white
+    07:00   0.0%   0.0%
+    08:00  59.8%   0.0%
+    08:07  59.4%   0.0%
+    13:27  61.6%   0.6%
+    20:06  57.4%   0.0%
+    20:58   0.0%   0.0%
+
+                                  old packer  new packer
+    worst error                        45.0%       29.9%
+      in                                blue       white
+      at                               07:00       17:54
+    mean error                         4.79%       5.82%
+    minutes of light in darkness         480           0
+    highest combined brightness        90.0%       62.2%
+
+    The color white peaks at 0.6%, not 30.0%, from 09:01 to 18:59. It needs more points.
+
+    """
+  expect_report(text, expected)
+}
+
+test "both kinds of warning go in the order of the colors" with scenarios {
+  text = """
+    points 6
+    limit 300
+    color blue
+    08:00 0
+    09:00 60
+    18:00 60
+    19:00 0
+    color white
+    10:00 0
+    11:00 30
+    16:00 30
+    17:00 0
+    color red
+    11:00 0
+    12:00 20
+    16:00 20
+    17:00 0
+    """
+  expected = """
+    The schedule uses 6 of 6 points, in 54 bytes.
+
+    time    blue  white   red
+    08:00   0.0%   0.0%  0.0%
+    08:59  59.4%   0.0%  0.0%
+    09:01  59.5%   0.0%  0.0%
+    13:05  64.8%   0.4%  0.0%
+    18:17  52.3%   0.0%  0.0%
+    18:54   0.0%   0.0%  0.0%
+
+                                  old packer  new packer
+    worst error                        45.0%       29.9%
+      in                                blue       white
+      at                               09:00       11:00
+    mean error                         3.75%       4.26%
+    minutes of light in darkness         360           0
+    highest combined brightness       110.0%       65.2%
+
+    The color white peaks at 0.4%, not 30.0%, from 10:01 to 16:59. It needs more points.
+
+    The color red stays off from 11:01 to 16:59. It needs more points, or a higher limit.
+
+    """
+  expect_report(text, expected)
+}
+
 test "any design's report is the model's, for the schedule that was saved" (
   sketch: Sketch,
   by_minute: Bool,
