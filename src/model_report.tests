@@ -76,22 +76,30 @@ fn column(sketch: Sketch, played: Day) -> List<(Text, Text)> {
   cells
 }
 
-// The first and last minute of each stretch that never comes on. They're listed from the day's
-// first dark minute, so one that's lit at 00:00 is last.
-fn lost(wanted: [Int], played: [Int]) -> List<(Int, Int)> {
-  if not wanted.has(0) {
-    return if highest(played) == 0 { [(0, 1439)] } else { [] }
-  }
+// The minutes of each stretch of light. They're listed from the day's first dark minute, so one
+// that's lit at 00:00 is last.
+pub fn stretches(wanted: [Int]) -> List<List<Int>> {
+  if not wanted.has(0) { return [List.filled_by(1440, minute => minute)] }
 
-  (two_days, two_played) = (wanted + wanted, played + played)
-  var found = List<(Int, Int)>()
+  two_days = wanted + wanted
+  var found = List<List<Int>>()
   for first in 1..=1440 {
     if two_days[first - 1] > 0 or two_days[first] == 0 { continue }
-    end = first + (two_days[first..].find(0) else panic("it's dark at some time"))
-    if highest(two_played[first..end]) == 0 { found.push((first % 1440, (end - 1) % 1440)) }
+    length = two_days[first..].find(0) else panic("it's dark at some time")
+    found.push(List.filled_by(length, elapsed => (first + elapsed) % 1440))
   }
 
   found
+}
+
+// What the keeper is told of a stretch of one color, after that color's name.
+pub fn warning(stretch: [Int], allowed: [Int], played: [Int]) -> Text? {
+  when = "from {time_text(stretch[0])} to {time_text(stretch[stretch.size - 1])}"
+  got = highest(stretch.map(minute => played[minute]))
+  owed = highest(stretch.map(minute => allowed[minute]))
+  if got == 0 { return "stays off {when}. It needs more points, or a higher limit." }
+  if F64(got) >= F64(owed) / 2.0 { return none }
+  "peaks at {percent(got)}, not {percent(owed)}, {when}. It needs more points."
 }
 
 fn table_text(rows: [List<Text>]) -> Text {
@@ -129,10 +137,12 @@ pub fn summary(sketch: Sketch, image: [u8]) -> Text {
     text.add("so it's dimmed to {percent(sketch.limit)}.\n")
   }
 
+  reachable = dimmed(wanted, sketch.limit)
   for color, name in sketch.names() {
-    for (first, last) in lost(wanted[color], played[color]) {
-      text.add("\nThe color {name} stays off from {time_text(first)} to {time_text(last)}. ")
-      text.add("It needs more points, or a higher limit.\n")
+    for stretch in stretches(wanted[color]) {
+      if warning(stretch, reachable[color], played[color]) is some(words) {
+        text.add("\nThe color {name} {words}\n")
+      }
     }
   }
 

@@ -1,0 +1,43 @@
+import ./day { Level, Minute }
+import ./model { Sketch }
+import ./model_report
+
+fn summary_of(wanted: Design, points: [Point]) -> Text {
+  summary(wanted, points, packer.older(wanted), packer.checked(wanted, points))
+}
+
+// The search seldom plays a color far too low, so these schedules are drawn and not searched for.
+test "any schedule is warned of just the light that's off or below half" (
+  sketch: Sketch,
+  first: (Minute, [Level; 3]),
+  others: List<(Minute, [Level; 3])>,
+) {
+  wanted = design.parse(sketch.text())
+  var drawn = ([first] + others.first_items(sketch.points - 1)).map(((minute, levels)) => {
+    Point { minute, levels: copy levels[..wanted.names.size] }
+  })
+
+  drawn.sort_by(point => point.minute)
+  drawn.dedup_by(point => point.minute)
+  points = schedule.make_safe(wanted.curves, wanted.limit, drawn)
+  expect summary_of(wanted, points)
+    == model_report.summary(sketch, packer.checked(wanted, points).image)
+}
+
+test "exactly half of what the limit allows gets no warning" {
+  wanted = design.parse("points 3\nlimit 40\ncolor a\n22:00 0\n00:00 90\n02:00 0")
+  level: Level = each(199, 200)
+  points = [
+    Point { minute: 0, levels: [level] },
+    Point { minute: 120, levels: [0] },
+    Point { minute: 1320, levels: [0] },
+  ]
+
+  last = if level == 200 {
+    "The design asks for up to 90.0%, so it's dimmed to 40.0%."
+  } else {
+    "The color a peaks at 19.9%, not 40.0%, from 22:01 to 01:59. It needs more points."
+  }
+
+  expect summary_of(wanted, points).ends_with("\n\n{last}\n")
+}
