@@ -14,8 +14,6 @@
 - **Is a bright flash worth more than a whole day?** The search goes by the worst error first. So if
   five points can't play both a day at 80% and a one-minute flash at 90%, it keeps the flash and warns
   that the day stays off. It could go by the amount of light, and report a larger worst error.
-- **Should light that barely comes on get a warning?** Only a stretch that's never above 0 does. With
-  scarce points, a color that's wanted at 72% can play at 0.2%, and then only the errors show it.
 - **Is a night light of 0.1% owed anything?** Rule 8 starts at 1%, and tuning steps over 0.1%. So beside
   a day that isn't exact, a steady 0.1% stays off, with the warning, though it would cost no points.
 
@@ -33,6 +31,7 @@
    three fewer points to a worst error of at most 10%, with no light lost, then in the whole design it
    reaches at least half its peak, and the worst error is at most 10%. Both are apart from dimming.
 9. No file of mine is replaced unless it's empty or begins as a schedule does.
+10. I'm warned of every stretch of light that stays off, or below half of what my limit allows it.
 
 ## Other rules
 - The controller's format is the one in legacy/reef.h: levels in tenths of a percent, straight fades
@@ -52,7 +51,9 @@
   errors as if it peaked at 10%, up to ten times their size. The report's errors aren't weighted.
 - A moon may be a night's stretch of a color that's also used by day. The day may be followed less
   closely to keep a moon, up to a worst error of 10%.
-- The report warns of each stretch of light that was asked for and never comes on.
+- A stretch that comes on is judged by its played peak, against its peak in the dimmed design. Exactly
+  half gets no warning. The warnings go by color, and then by time from that color's first dark minute.
+  They're in the summary, so `--minutes` prints none.
 - If the design is over the limit, the report says so, and also gives the worst error from the dimmed
   design.
 - If several minutes tie for the worst error, the earliest is named.

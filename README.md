@@ -20,8 +20,12 @@ That prints the chosen points, and then:
     minutes of light in darkness         351           0
     highest combined brightness       219.2%      224.8%
 
-An error is how far one color is from your design in one minute, in percent of full power. To get
-every minute of your design and of both playbacks as CSV, in place of that summary:
+An error is how far one color is from your design in one minute, in percent of full power. A warning
+follows for each stretch of light that stays off, or below half of the peak that your limit allows it:
+
+    The color white peaks at 0.6%, not 30.0%, from 09:01 to 18:59. It needs more points.
+
+To get every minute of your design and of both playbacks as CSV, in place of that summary:
 
     tmp/main examples/reef.txt tmp/reef.bin --minutes > tmp/minutes.csv
 

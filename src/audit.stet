@@ -105,9 +105,13 @@ pub fn Stretch.minutes(self) -> List<Minute> {
   List.filled_by(after(@last, -@first) + 1, elapsed => after(@first, elapsed))
 }
 
+pub fn Stretch.highest_in(self, curve: Curve) -> Level {
+  @minutes().map(minute => curve[minute]).max() else panic("a stretch has minutes")
+}
+
 // The middle one of its brightest minutes.
 pub fn Stretch.peak_in(self, curve: Curve) -> Minute {
-  highest = @minutes().map(minute => curve[minute]).max() else panic("a stretch has minutes")
+  highest = @highest_in(curve)
   top = @minutes().filter(minute => curve[minute] == highest)
   top[top.size / 2]
 }
@@ -129,4 +133,10 @@ pub fn lit_stretches(curve: Curve) -> List<Stretch> {
 // The stretches of light that were asked for and never come on at all, such as a night's moon.
 pub fn lost_stretches(wanted: Curve, played: Curve) -> List<Stretch> {
   lit_stretches(wanted).filter(lit => lit.minutes().all(minute => played[minute] == 0))
+}
+
+// Whether a stretch of light stays off, or below half of its peak in the dimmed design.
+pub fn Stretch.falls_short(self, dimmed: Curve, played: Curve) -> Bool {
+  highest = @highest_in(played)
+  highest == 0 or highest * 2 < @highest_in(dimmed)
 }

@@ -97,7 +97,10 @@ pub fn warning(stretch: [Int], allowed: [Int], played: [Int]) -> Text? {
   when = "from {time_text(stretch[0])} to {time_text(stretch[stretch.size - 1])}"
   got = highest(stretch.map(minute => played[minute]))
   owed = highest(stretch.map(minute => allowed[minute]))
-  if got == 0 { return "stays off {when}. It needs more points, or a higher limit." }
+  if got == 0 {
+    return "stays off {when}. It needs more points, or a higher limit."
+  }
+
   if F64(got) >= F64(owed) / 2.0 { return none }
   "peaks at {percent(got)}, not {percent(owed)}, {when}. It needs more points."
 }

@@ -2,8 +2,8 @@
 
 import csv
 import unicode
-import ./audit { Miss }
-import ./day { clock_text, day_minutes, percent_text }
+import ./audit { Miss, Stretch }
+import ./day { Curve, clock_text, day_minutes, percent_text }
 import ./design { Design }
 import ./packer { Playback }
 import ./schedule { Point }
@@ -122,14 +122,26 @@ fn warnings(design: Design, newer: Playback) -> List<Text> {
     lines.push("The design asks for up to {asked}, so it's dimmed to {percent(design.limit)}.")
   }
 
+  dimmed = target.dimmed_day(design.curves, design.limit)
   for color, name in design.names {
-    for lost in audit.lost_stretches(design.curves[color], newer.played[color]) {
-      when = "from {clock_text(lost.first)} to {clock_text(lost.last)}"
-      lines.push("The color {name} stays off {when}. It needs more points, or a higher limit.")
+    for lit in audit.lit_stretches(design.curves[color]) {
+      if lit.falls_short(dimmed[color], newer.played[color]) {
+        lines.push("The color {name} {shortfall(lit, dimmed[color], newer.played[color])}")
+      }
     }
   }
 
   lines
+}
+
+fn shortfall(lit: Stretch, dimmed: Curve, played: Curve) -> Text {
+  when = "from {clock_text(lit.first)} to {clock_text(lit.last)}"
+  highest = lit.highest_in(played)
+  if highest == 0 {
+    return "stays off {when}. It needs more points, or a higher limit."
+  }
+
+  "peaks at {percent(highest)}, not {percent(lit.highest_in(dimmed))}, {when}. It needs more points."
 }
 
 fn is_over_limit(design: Design) -> Bool { audit.peak(design.curves) > design.limit }
