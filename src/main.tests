@@ -283,6 +283,37 @@ test "both kinds of warning go in the order of the colors" with scenarios {
   expect_report(text, expected)
 }
 
+test "a steady night light of 0.1% is on all day" with scenarios {
+  text = """
+    points 3
+    limit 300
+    color blue
+    08:00 0
+    14:00 80 smooth
+    20:00 0 smooth
+    color night
+    00:00 0.1
+    """
+  expected = """
+    The schedule uses 3 of 3 points, in 24 bytes.
+
+    time    blue  night
+    08:26   0.0%   0.1%
+    14:00  86.2%   0.1%
+    19:34   0.0%   0.1%
+
+                                  old packer  new packer
+    worst error                        37.8%        6.2%
+      in                                blue        blue
+      at                               13:16       14:00
+    mean error                         6.12%       0.64%
+    minutes of light in darkness         254           0
+    highest combined brightness        59.3%       86.3%
+
+    """
+  expect_report(text, expected)
+}
+
 test "any design's report is the model's, for the schedule that was saved" (
   sketch: Sketch,
   by_minute: Bool,

@@ -319,3 +319,9 @@ test "any moon comes on if the day packs well without it in three fewer points" 
   expect (curve[1200..] + curve[..360]).any(level => level * 2 >= moonlight.peak)
   expect error_apart_from_dimming(whole, played) <= 100
 }
+
+test "a steady night light of 0.2% doesn't swing" {
+  blue = "color blue\n08:00 0\n14:00 80 smooth\n20:00 0 smooth"
+  wanted = design.parse("points {each(3, 5)}\nlimit 300\n{blue}\ncolor night\n00:00 0.2")
+  expect packed(wanted).played[1].all(level => level == 2)
+}
