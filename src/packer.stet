@@ -7,6 +7,7 @@ import ./image
 import ./legacy
 import ./schedule { Point }
 import ./search
+import ./steady
 
 // An image, and what the controller's reader makes of it.
 pub data Playback { image: List<u8>, played: Day, audit: Audit }
@@ -32,6 +33,7 @@ pub data FailedCheck { reason: Text }
 
 pub fn choose_points(design: Design) -> List<Point> {
   claim schedule.is_safe(design.curves, design.limit, result)
+  claim steady.is_held(design, result)
 
   schedule.make_safe(design.curves, design.limit, search.propose(design))
 }

@@ -325,3 +325,25 @@ test "a steady night light of 0.2% doesn't swing" {
   wanted = design.parse("points {each(3, 5)}\nlimit 300\n{blue}\ncolor night\n00:00 0.2")
   expect packed(wanted).played[1].all(level => level == 2)
 }
+
+type Faint = Int where 1 <= it <= 20
+
+// With no room under the limit, a color that overshoots its curve competes with the steady ones.
+test "any steady colors are played at just their levels, beside any day" (
+  daylight: [Daylight; 2],
+  faint: Faint,
+  other: Level,
+  points: DayBudget,
+  has_room: Bool,
+) {
+  set_time_limit(120s)
+  var colors = ""
+  for index, color in daylight { colors.add("color day {index}\n{color.keys()}") }
+  for index, level in [Level(faint), other] {
+    colors.add("color steady {index}\n{key_text(0, level, false)}")
+  }
+
+  roomy = design.parse("points {points}\nlimit 500\n{colors}")
+  wanted = if has_room { roomy } else { Design { ..roomy, limit: audit.peak(roomy.curves) } }
+  expect packed(wanted).played[2..] == wanted.curves[2..]
+}
