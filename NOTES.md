@@ -14,8 +14,6 @@
 - **Is a bright flash worth more than a whole day?** The search goes by the worst error first. So if
   five points can't play both a day at 80% and a one-minute flash at 90%, it keeps the flash and warns
   that the day stays off. It could go by the amount of light, and report a larger worst error.
-- **Is a night light of 0.1% owed anything?** Rule 8 starts at 1%, and tuning steps over 0.1%. So beside
-  a day that isn't exact, a steady 0.1% stays off, with the warning, though it would cost no points.
 
 ## Rules that must always hold
 1. When I ask for a color to be dark, it's completely dark.
@@ -47,6 +45,8 @@
   of light that's missed most, for its brightness and its length.
 - A design's curves round down to a tenth of a percent, as the controller's fades do. So the first
   minutes of a very gentle dawn are 0, and count as darkness.
+- A steady color comes before the others. Where they'd overshoot into its share of the limit, they're
+  dimmed in proportion.
 - Dim light is protected. Where a color stays below 10% for an hour each way, the search counts its
   errors as if it peaked at 10%, up to ten times their size. The report's errors aren't weighted.
 - A moon may be a night's stretch of a color that's also used by day. The day may be followed less

@@ -55,9 +55,10 @@ fails its playback, which would be a bug.
 Levels are percentages with at most one decimal, and 0 means dark. A color's last level fades into
 its first. Where your colors add up to more than the limit, they're dimmed in proportion.
 
-A day that the controller can store just as you wrote it is played exactly. A moon of 1% to 10%, up
-while the other colors are dark, reaches at least half its peak whenever the rest of the day can spare
-three points and stay within 10%. NOTES.md has the exact rule, and its limits.
+A day that the controller can store just as you wrote it is played exactly. So is a color with one
+level all day, if the design is never over its limit. A moon of 1% to 10%, up while the other colors
+are dark, reaches at least half its peak whenever the rest of the day can spare three points and stay
+within 10%. NOTES.md has the exact rule, and its limits.
 
 The new packer's error can be larger than the old one's when points are scarce, since it spends some
 on keeping the dark, the moon and other dim light, which the old one doesn't. A design like the example
@@ -83,6 +84,8 @@ hard to keep, the search is run again: once more for one moon, and up to 31 time
   putting each curve under its color's name, and a fade's exact shape, are only tested.
 - Whatever the search proposes, the final points keep every dark minute dark and stay within the
   limit, all through every fade, if the fades are straight and round down.
+- If the design is never over its limit, each of the final points has a color with one level all day
+  at just that level.
 - A schedule that passed the checks below has no jump at midnight. No color moves by more than a
   minute's share of the fade from the last point to the first.
 
@@ -107,6 +110,7 @@ every minute, midnight included, is the fade that was planned. That a schedule p
 - src/design.stet reads a design, and src/target.stet works out what to aim for.
 - src/route.stet chooses the points, src/tuner.stet improves them, and src/schedule.stet makes them
   safe. src/search.stet runs the first two, and runs them again for a moon that src/moon.stet finds.
+  src/steady.stet puts steady colors at their levels.
 - src/packer.stet checks the result through the reader, with src/audit.stet, and src/report.stet
   words it.
 - The three src/model*.tests files are the plain model and the plain packer. They call none of the

@@ -35,7 +35,7 @@ pub fn choose_points(design: Design) -> List<Point> {
   claim schedule.is_safe(design.curves, design.limit, result)
   claim steady.is_held(design, result)
 
-  schedule.make_safe(design.curves, design.limit, search.propose(design))
+  schedule.make_safe(design.curves, design.limit, steady.hold(design, search.propose(design)))
 }
 
 // Encodes the points, plays the whole day back, and fails unless every minute keeps the rules.

@@ -62,6 +62,8 @@ pub fn is_idle(points: [Point], index: Size) -> Bool {
 }
 
 pub fn without_idle_points(take points: List<Point>) -> List<Point> {
+  claim every point in result { (old points).has(point) }
+
   for index in 0..points.size {
     if is_idle(points, index) {
       points.remove(index)
@@ -185,6 +187,15 @@ pub fn make_safe(wanted: Day, limit: Brightness, proposed: [Point]) -> List<Poin
       and keeps_darkness(wanted, point, proposed[next_index(index, proposed.size)])
   } {
     result == proposed
+  }
+
+  // Nor does it touch a color that's never dark, in a point that's within the limit.
+  claim every index, point in proposed {
+    every color, curve in wanted {
+      if point.levels.sum() <= limit and not curve.has(0) {
+        result[index].levels.get(color) == point.levels[color]
+      }
+    }
   }
 
   dimmed = proposed.map(point => Point { ..point, levels: dim_to_limit(point.levels, limit) })
