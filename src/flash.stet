@@ -1,0 +1,1 @@
+// Keeps a design's flashes from costing the rest of its day.

@@ -1,0 +1,123 @@
+import ./day { Level, Minute }
+import ./design { Design }
+import ./model { tenths_text, time_text }
+import ./model_report { dimmed, highest, stretches, warning }
+import ./packer
+import ./schedule { Point }
+import ./search
+
+// The keys of a light that rises from darkness, holds its level and sets again.
+fn keys(on: Int, ramp: Int, hold: Int, level: Int, shape: Str = "") -> Text {
+  corners = [(0, 0), (ramp, level), (ramp + hold, level), (2 * ramp + hold, 0)]
+  var lines = corners.map(((elapsed, tenths)) => {
+    "{time_text((on + elapsed) % 1440)} {tenths_text(tenths)} {shape}\n"
+  })
+
+  lines.dedup()
+  lines.join("")
+}
+
+fn levels_of(day: [List<Level>]) -> List<List<Int>> {
+  day.map(curve => curve.map(level => Int(level)))
+}
+
+// The ticket's rule, by the model. It calls none of the program's code.
+type Calm { design: Design, flash_minutes: List<Int> }
+
+fn Calm.of(wanted: Design) -> Calm {
+  var curves = copy wanted.curves, flash_minutes = List<Int>()
+  for color, curve in levels_of(wanted.curves) {
+    for stretch in stretches(curve) {
+      if stretch.size > 15 or highest(stretch.map(minute => curve[minute])) <= 100 { continue }
+      for minute in stretch { curves[color][minute] = 0 }
+      flash_minutes.extend(stretch)
+    }
+  }
+
+  Calm { design: Design { ..wanted, curves }, flash_minutes }
+}
+
+// What some points make of a design, outside its flashes.
+type Outcome { worst_error: Int, warned: List<(Int, Int)> }
+
+fn Calm.outcome(self, wanted: Design, points: [Point]) -> Outcome {
+  reachable = dimmed(levels_of(wanted.curves), wanted.limit)
+  played = model_report.play(points.map(point => model_report.Point {
+    minute: point.minute,
+    levels: point.levels.map(level => Int(level)),
+  }))
+
+  var worst_error = 0, warned = List<(Int, Int)>()
+  for color, curve in levels_of(@design.curves) {
+    for minute, level in played[color] {
+      if @flash_minutes.has(minute) { continue }
+      worst_error = max(worst_error, (level - reachable[color][minute]).abs())
+    }
+
+    for stretch in stretches(curve) {
+      if warning(stretch, reachable[color], played[color]) is not none {
+        warned.push((color, stretch[0]))
+      }
+    }
+  }
+
+  Outcome { worst_error, warned }
+}
+
+fn Outcome.is_as_good_as(self, calm: Outcome) -> Bool {
+  @worst_error <= max(100, calm.worst_error) and @warned.all(stretch => calm.warned.has(stretch))
+}
+
+fn expect_day_kept(wanted: Design) {
+  calm = Calm.of(wanted)
+  without = calm.outcome(calm.design, packer.choose_points(calm.design))
+  points = packer.choose_points(wanted)
+  outcome = calm.outcome(wanted, points)
+  expect outcome.is_as_good_as(without)
+
+  // Splitting a fade may cost it 0.1%, so three points can only go unused if it can't spare that.
+  played = packer.checked(wanted, points).played
+  if wanted.points - points.size >= 3 and outcome.worst_error < max(100, without.worst_error) {
+    for color, curve in levels_of(wanted.curves) {
+      expect stretches(curve).all(stretch => stretch.any(minute => played[color][minute] > 0))
+    }
+  }
+
+  // What the search finds is only overruled if it breaks the rule.
+  usual = search.propose(wanted)
+  if calm.outcome(wanted, usual).is_as_good_as(without) { expect points == usual }
+}
+
+type Ramp = Int where 1 <= it <= 200
+type Hold = Int where 0 <= it <= 600
+type Lit = Int where 10 <= it <= 900
+type Lamp { on: Minute, ramp: Ramp, hold: Hold, level: Lit, is_smooth: Bool }
+
+// It lasts 1 to 17 minutes, and peaks at 10% or more, so a few are just too long or too dim.
+type Brief = Int where 0 <= it <= 14
+type Quick = Int where 1 <= it <= 2
+type Fainter = Int where 0 <= it <= 900
+type Bolt { ramp: Quick, hold: Brief, below_full: Fainter }
+type Scarce = Int where 3 <= it <= 14
+
+test "no flashes cost any day more than 10%, or any of its light" (
+  lamps: (Lamp, Lamp?),
+  start: Minute,
+  bolts: (Bolt, [Bolt?; 3]),
+  points: Scarce,
+  is_dimmed: Bool,
+) {
+  set_time_limit(120s)
+  var text = "points {points}\nlimit {if is_dimmed { 100 } else { 300 }}\n"
+  for index, lamp in [lamps.0] + [lamps.1].filter_map(lamp => lamp) {
+    shape = if lamp.is_smooth { "smooth" } else { "" }
+    text.add("color {index}\n{keys(lamp.on, lamp.ramp, lamp.hold, lamp.level, shape)}")
+  }
+
+  text.add("color lightning\n")
+  for index, bolt in [bolts.0] + bolts.1.filter_map(bolt => bolt) {
+    text.add(keys(start + index * 170, bolt.ramp, bolt.hold, 1000 - bolt.below_full))
+  }
+
+  expect_day_kept(design.parse(text))
+}
