@@ -11,9 +11,6 @@
   fade is under way, its point splits that fade, which may round down by another 0.1%. Should that
   make 10.0% into 10.1%, and tuning not win it back, the moon is given up. That didn't happen in any
   of 418 designs that were made to sit at just 10.0%.
-- **Is a bright flash worth more than a whole day?** The search goes by the worst error first. So if
-  five points can't play both a day at 80% and a one-minute flash at 90%, it keeps the flash and warns
-  that the day stays off. It could go by the amount of light, and report a larger worst error.
 
 ## Rules that must always hold
 1. When I ask for a color to be dark, it's completely dark.
@@ -30,6 +27,11 @@
    reaches at least half its peak, and the worst error is at most 10%. Both are apart from dimming.
 9. No file of mine is replaced unless it's empty or begins as a schedule does.
 10. I'm warned of every stretch of light that stays off, or below half of what my limit allows it.
+11. A flash never costs me the rest of my day. A flash is a stretch of one color's light, between dark
+    minutes, that lasts at most 15 minutes and peaks above 10% as written. Compare my schedule with the
+    one for the same design with its flashes dark, both outside the flashes' minutes. Its worst error,
+    apart from dimming, is at most 10% or that schedule's, whichever is more. No other stretch gets a
+    warning unless it gets one there too.
 
 ## Other rules
 - The controller's format is the one in legacy/reef.h: levels in tenths of a percent, straight fades
@@ -42,7 +44,10 @@
 - When points are scarce, darkness and the limit win. A color comes on late, goes off early or stays
   off, and the error shows it.
 - Light that doesn't fit doesn't put out the rest. If three points are left over, they go to the stretch
-  of light that's missed most, for its brightness and its length.
+  of light that's missed most, for its brightness and its length. A flash only gets them if rule 11
+  still holds.
+- A schedule that keeps rule 11 isn't changed for its flashes, even if the day would be closer without
+  them. The worst error in the report counts a flash that was dropped.
 - A design's curves round down to a tenth of a percent, as the controller's fades do. So the first
   minutes of a very gentle dawn are 0, and count as darkness.
 - A steady color comes before the others. Where they'd overshoot into its share of the limit, they're

@@ -60,6 +60,11 @@ level all day, if the design is never over its limit. A moon of 1% to 10%, up wh
 are dark, reaches at least half its peak whenever the rest of the day can spare three points and stay
 within 10%. NOTES.md has the exact rule, and its limits.
 
+A flash is light of one color that peaks above 10% and lasts at most 15 minutes, between dark minutes.
+Flashes are dropped, with a warning, if they'd put the rest of the day more than 10% out, and further
+out than it is without them, or earn other light a warning. A spike on a color that's already lit is no
+flash, so it can still take points from the rest of the day.
+
 The new packer's error can be larger than the old one's when points are scarce, since it spends some
 on keeping the dark, the moon and other dim light, which the old one doesn't. A design like the example
 packs in under a second, and one with 255 colors and one point takes a minute or two. If a moon is
@@ -98,6 +103,7 @@ every minute, midnight included, is the fade that was planned. That a schedule p
   drawn designs, the curves and every byte of both reports are compared with a plain model's.
 - That a crash leaves the old schedule or the new one.
 - That a day which fits is played exactly, and that a moon gets its three points.
+- That a flash doesn't cost the rest of the day.
 - That light which doesn't fit doesn't put out the rest, and that no point is spent on nothing.
 - How closely the search follows the curves. The example has to stay within 3.9%, and twelve fixed
   days within about 2% of today's average errors. A drawn design may be at most an eighth and 1% worse
@@ -110,7 +116,8 @@ every minute, midnight included, is the fade that was planned. That a schedule p
 - src/design.stet reads a design, and src/target.stet works out what to aim for.
 - src/route.stet chooses the points, src/tuner.stet improves them, and src/schedule.stet makes them
   safe. src/search.stet runs the first two, and runs them again for a moon that src/moon.stet finds.
-  src/steady.stet puts steady colors at their levels.
+  src/steady.stet puts steady colors at their levels, and src/flash.stet drops the flashes that cost
+  too much.
 - src/packer.stet checks the result through the reader, with src/audit.stet, and src/report.stet
   words it.
 - The three src/model*.tests files are the plain model and the plain packer. They call none of the

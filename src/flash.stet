@@ -1,1 +1,180 @@
-// Keeps a design's flashes from costing the rest of its day.
+// Keeps a design's flashes from costing the rest of its day. The search goes by the worst error, so
+// it gives up a whole day for one bright minute. Its points are therefore compared with those for
+// the calm design, which has its flashes dark, and the calm ones are used if they're better.
+
+import ./audit { Stretch }
+import ./day { Day, Level, Minute, after, day_minutes }
+import ./design { Design }
+import ./schedule { Point }
+import ./search { max_error }
+import ./target { Target }
+import ./tuner
+
+const max_flash_minutes = 15
+const max_dim_peak = 100
+
+// A stretch of one color's light.
+type Light { color: Size, lit: Stretch }
+
+fn Light.is_flash(self, wanted: Day) -> Bool {
+  @lit.minutes().size <= max_flash_minutes and @lit.highest_in(wanted[@color]) > max_dim_peak
+}
+
+// A design, with its light sorted into flashes and the rest.
+type Storm {
+  design: read Design,
+  dimmed: Day,
+  flashes: List<Light>,
+  others: List<Light>,
+  is_flashing: List<Bool>,  // for each minute
+}
+
+// What's wrong with a schedule, apart from the flashes.
+type Harm {
+  worst_error: Level,     // outside the flashes' minutes, and apart from dimming
+  is_warned: List<Bool>,  // for each of the other stretches
+}
+
+// Returns at most the design's number of points, in order of time.
+pub fn propose(design: Design) -> List<Point> {
+  usual = pack(design)
+  storm = Storm.of(design)
+  if storm.flashes.is_empty() { return usual }
+
+  // This much is allowed however well the calm design does, which saves packing it.
+  harm = storm.harm_of(usual, storm.dimmed)
+  if harm.worst_error <= max_error and not harm.is_warned.has(true) { return usual }
+
+  calm_design = without(design, storm.flashes)
+  var points = pack(calm_design)
+  calm = storm.harm_of(points, target.dimmed_day(calm_design.curves, design.limit))
+  allowed = Harm { ..calm, worst_error: max(calm.worst_error, max_error) }
+  if harm.is_within(allowed) { return usual }
+
+  // New points can leave an old one idle, which may make room for more.
+  missed = storm.most_missed_first(storm.others + storm.flashes)
+  while storm.spend_spare_points(edit points, missed, allowed) {}
+  points
+}
+
+fn pack(design: Design) -> List<Point> { search.finish(design, search.propose(design)) }
+
+fn without(design: Design, flashes: [Light]) -> Design {
+  var curves = copy design.curves
+  for flash in flashes {
+    for minute in flash.lit.minutes() { curves[flash.color][minute] = 0 }
+  }
+
+  Design { ..design, curves }
+}
+
+fn Storm.of(design: Design) -> Storm {
+  var flashes = List<Light>(), others = List<Light>(), is_flashing = List.filled(day_minutes, false)
+  for color, curve in design.curves {
+    for lit in audit.lit_stretches(curve) {
+      light = Light { color, lit }
+      if light.is_flash(design.curves) {
+        flashes.push(light)
+        for minute in lit.minutes() { is_flashing[minute] = true }
+      } else {
+        others.push(light)
+      }
+    }
+  }
+
+  dimmed = target.dimmed_day(design.curves, design.limit)
+  Storm { design, dimmed, flashes, others, is_flashing }
+}
+
+// `dimmed` is the dimmed design that the points are for, since a flash can dim the other colors.
+fn Storm.harm_of(self, points: [Point], dimmed: Day) -> Harm {
+  played = schedule.play(points)
+  var worst_error = 0
+  for color, curve in played {
+    for minute, level in curve {
+      if not @is_flashing[minute] {
+        worst_error = max(worst_error, (level - dimmed[color][minute]).abs())
+      }
+    }
+  }
+
+  is_warned = @others.map(light => light.lit.falls_short(dimmed[light.color], played[light.color]))
+  Harm { worst_error, is_warned }
+}
+
+fn Harm.is_within(self, allowed: Harm) -> Bool {
+  for index, is_warned in @is_warned {
+    if is_warned and not allowed.is_warned[index] { return false }
+  }
+
+  @worst_error <= allowed.worst_error
+}
+
+fn Storm.most_missed_first(self, lights: [Light]) -> List<Light> {
+  aims = Target.of(@design.curves, @design.limit).colors
+  costs = lights.map(light => (tuner.cost_of_losing(aims[light.color], light.lit), light))
+  costs.sorted_by(((cost, _)) => -cost).map(((_, light)) => light)
+}
+
+// Turns on the first of these lights that fit in the spare points and do no more harm than is
+// allowed. Returns false if there are none.
+fn Storm.spend_spare_points(
+  self,
+  edit points: List<Point>,
+  lights: [Light],
+  allowed: Harm,
+) -> Bool {
+  lit = @with_lights(points, lights) else return false
+  if @harm_of(lit, @dimmed).is_within(allowed) {
+    points = lit
+    return true
+  }
+
+  // Judging each light by itself would take a playback for each, and there may be thousands.
+  half = lights.size / 2
+  half > 0
+    and (@spend_spare_points(edit points, lights[..half], allowed)
+      or @spend_spare_points(edit points, lights[half..], allowed))
+}
+
+// Gives each light that's off a point on either side and one at its peak, for as long as they fit.
+// Returns none if none does. Nothing is tuned, since that would bend the day towards a flash.
+fn Storm.with_lights(self, points: [Point], lights: [Light]) -> List<Point>? {
+  played = schedule.play(points)
+  var minutes = Set.of(points.map(point => point.minute)), chosen = List<Light>()
+  for light in lights {
+    (lit, dimmed) = (light.lit, @dimmed[light.color])
+    if lit.highest_in(played[light.color]) > 0 or lit.highest_in(dimmed) == 0 { continue }
+
+    needed = [after(lit.first, -1), lit.peak_in(dimmed), after(lit.last, 1)]
+    if minutes.size + needed.count(minute => not minutes.has(minute)) <= @design.points {
+      minutes.extend(needed)
+      chosen.push(light)
+    }
+  }
+
+  if chosen.is_empty() { return none }
+
+  var levels: Day = copy played
+  for light in chosen {
+    for minute in light.lit.minutes() { levels[light.color][minute] = @dimmed[light.color][minute] }
+  }
+
+  schedule.without_idle_points(minutes.keys().sorted().map(minute => @point_at(levels, minute)))
+}
+
+// To make room under the limit, colors are lowered to the dimmed design. None is ever raised, which
+// could light its darkness.
+fn Storm.point_at(self, levels: Day, minute: Minute) -> Point {
+  is_over = audit.combined(levels, minute) > @design.limit
+  Point {
+    minute,
+    levels: List.filled_by(levels.size, color => {
+      if is_over {
+        min(levels[color][minute], @dimmed[color][minute])
+      } else {
+        levels[color][minute]
+      }
+    }),
+  }
+}

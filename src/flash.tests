@@ -121,3 +121,49 @@ test "no flashes cost any day more than 10%, or any of its light" (
 
   expect_day_kept(design.parse(text))
 }
+
+const blue = "color blue\n08:00 0\n09:00 60\n19:00 60\n20:00 0\n"
+
+fn played_for(wanted: Design) -> Day { packer.checked(wanted, packer.choose_points(wanted)).played }
+
+fn flash_count(colors: Str) -> Int {
+  Storm.of(design.parse("points 5\nlimit 5\n{colors}")).flashes.size
+}
+
+test "a flash lasts at most 15 minutes between dark ones, and is written above 10%" {
+  expect flash_count("color white\n{keys(each(600, 1430), 1, 14, 101)}") == 1
+  expect flash_count("color white\n{keys(600, 1, 15, 1000)}") == 0
+  expect flash_count("color white\n{keys(600, 1, 0, 100)}") == 0
+  expect flash_count("color white\n10:00 0.1\n10:01 90\n10:02 0.1") == 0
+}
+
+test "a flash that's over the limit shares it, and only in its own minute" {
+  wanted = design.parse(
+    "points 7\nlimit 120\n{blue}color white\n{keys(720, 1, 0, 700)}{keys(900, 1, 0, 900)}"
+  )
+  played = played_for(wanted)
+  expect played[0][901] == 480 and played[1][901] == 720 and played[1][721] == 0
+  expect played[0][..901] == wanted.curves[0][..901] and played[0][902..] == wanted.curves[0][902..]
+}
+
+test "flashes of two colors at one time share three points, beside a steady light" {
+  bolts = "{keys(1260, 1, 0, 700)}{keys(1439, 1, 0, 900)}"
+  wanted = design.parse(
+    "points 7\nlimit 180.1\n{blue}color white\n{bolts}color violet\n{bolts}color night\n0:00 0.1"
+  )
+  played = played_for(wanted)
+  expect played[0] == wanted.curves[0] and played[3] == wanted.curves[3]
+  expect played.map(curve => (curve[1261], curve[0])) == [(0, 0), (0, 900), (0, 900), (1, 1)]
+}
+
+test "spare points pass over a flash that would cost too much" {
+  bolts = "{keys(510, 1, 0, 900)}{keys(1260, 1, 0, 700)}"
+  wanted = design.parse("points 10\nlimit 300\n{blue.replace("60", "61.7")}color white\n{bolts}")
+  storm = Storm.of(wanted)
+  var points = pack(without(wanted, storm.flashes))
+
+  // The first flash would split the dawn, which would then round down differently.
+  exact = storm.harm_of(points, storm.dimmed)
+  while storm.spend_spare_points(edit points, storm.flashes, exact) {}
+  expect points.filter(point => point.levels[1] > 0).map(point => point.minute) == [1261]
+}

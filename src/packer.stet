@@ -3,6 +3,7 @@
 import ./audit { Audit }
 import ./day { Day, day_minutes }
 import ./design { Design }
+import ./flash
 import ./image
 import ./legacy
 import ./schedule { Point }
@@ -35,7 +36,7 @@ pub fn choose_points(design: Design) -> List<Point> {
   claim schedule.is_safe(design.curves, design.limit, result)
   claim steady.is_held(design, result)
 
-  schedule.make_safe(design.curves, design.limit, steady.hold(design, search.propose(design)))
+  search.finish(design, flash.propose(design))
 }
 
 // Encodes the points, plays the whole day back, and fails unless every minute keeps the rules.

@@ -7,11 +7,12 @@ import ./design { Design }
 import ./moon { Moon, points_per_moon }
 import ./route
 import ./schedule { Point }
+import ./steady
 import ./target { Target }
 import ./tuner
 
-// The worst error, apart from dimming, that a keeper will put up with to have a moon.
-const max_error = 100
+// The worst error, apart from dimming, that a keeper will put up with to have a moon or a flash.
+pub const max_error = 100
 
 // Each choice of moons costs a search, so with more moons than this, only a few choices are tried.
 const max_combined_moons = 5
@@ -50,6 +51,11 @@ pub fn propose(design: Design) -> List<Point> {
   }
 
   best.points
+}
+
+// Makes any proposed points into ones that keep the design's rules.
+pub fn finish(design: Design, take proposed: List<Point>) -> List<Point> {
+  schedule.make_safe(design.curves, design.limit, steady.hold(design, proposed))
 }
 
 fn fit(wanted: Day, limit: Brightness, budget: PointCount) -> List<Point> {

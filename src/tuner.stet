@@ -4,7 +4,7 @@
 import ./audit { Stretch }
 import ./day { Level, Minute, PointCount, Span, after, fade, full_level, span_between }
 import ./schedule { Point, next_index, previous_index }
-import ./target { Target }
+import ./target { Aim, Target }
 
 const level_steps = [16, -16, 4, -4, 1, -1]
 const minute_steps = [16, -16, 4, -4, 1, -1]
@@ -84,12 +84,16 @@ fn costliest_lost(target: Target, points: [Point]) -> Lost? {
   for color, aims in target.colors {
     curve = aims.map(aim => aim.level)
     for lit in audit.lost_stretches(curve, played[color]) {
-      cost = lit.minutes().sum(minute => aims[minute].error_of(0).powi(error_power))
-      found.push(Lost { color, lit, peak: lit.peak_in(curve), cost })
+      found.push(Lost { color, lit, peak: lit.peak_in(curve), cost: cost_of_losing(aims, lit) })
     }
   }
 
   found.max_by(lost => lost.cost)
+}
+
+// How much a stretch of one color's light is missed if it stays off.
+pub fn cost_of_losing(aims: [Aim], lit: Stretch) -> F64 {
+  lit.minutes().sum(minute => aims[minute].error_of(0).powi(error_power))
 }
 
 // Splits the worst fade that gains from it, at its worst minute. Returns false if none gains.
