@@ -48,6 +48,8 @@
   still holds.
 - A schedule that keeps rule 11 isn't changed for its flashes, even if the day would be closer without
   them. The worst error in the report counts a flash that was dropped.
+- When flashes have to be dropped, those that are missed most are kept first. The day lends them points
+  up to a worst error of 10%, unless it's exact without them, in which case they get what's left over.
 - A design's curves round down to a tenth of a percent, as the controller's fades do. So the first
   minutes of a very gentle dawn are 0, and count as darkness.
 - A steady color comes before the others. Where they'd overshoot into its share of the limit, they're

@@ -20,6 +20,10 @@ fn Light.is_flash(self, wanted: Day) -> Bool {
   @lit.minutes().size <= max_flash_minutes and @lit.highest_in(wanted[@color]) > max_dim_peak
 }
 
+fn Light.falls_short(self, dimmed: Day, played: Day) -> Bool {
+  @lit.falls_short(dimmed[@color], played[@color])
+}
+
 // A design, with its light sorted into flashes and the rest.
 type Storm {
   design: read Design,
@@ -50,6 +54,12 @@ pub fn propose(design: Design) -> List<Point> {
   calm = storm.harm_of(points, target.dimmed_day(calm_design.curves, design.limit))
   allowed = Harm { ..calm, worst_error: max(calm.worst_error, max_error) }
   if harm.is_within(allowed) { return usual }
+
+  // A day that's exact stays exact, and one that's already far out has no points to lend.
+  if calm.worst_error <= max_error {
+    lent = if calm.worst_error == 0 { calm } else { allowed }
+    if storm.pack_with_some_flashes(lent) is some(stormy) { points = stormy }
+  }
 
   // New points can leave an old one idle, which may make room for more.
   missed = storm.most_missed_first(storm.others + storm.flashes)
@@ -98,7 +108,7 @@ fn Storm.harm_of(self, points: [Point], dimmed: Day) -> Harm {
     }
   }
 
-  is_warned = @others.map(light => light.lit.falls_short(dimmed[light.color], played[light.color]))
+  is_warned = @others.map(light => light.falls_short(dimmed, played))
   Harm { worst_error, is_warned }
 }
 
@@ -114,6 +124,28 @@ fn Storm.most_missed_first(self, lights: [Light]) -> List<Light> {
   aims = Target.of(@design.curves, @design.limit).colors
   costs = lights.map(light => (tuner.cost_of_losing(aims[light.color], light.lit), light))
   costs.sorted_by(((cost, _)) => -cost).map(((_, light)) => light)
+}
+
+// A curved day uses every point that it's given, so none would ever be spare for a flash. This
+// packs the design with as many of its most missed flashes as play well and do no more harm than is
+// allowed. Each try is a search, so their number is doubled until it fails, and the gap then
+// halved.
+fn Storm.pack_with_some_flashes(self, allowed: Harm) -> List<Point>? {
+  flashes = @most_missed_first(@flashes)
+  var best: List<Point>? = none, kept = 0, too_many = flashes.size
+  while kept + 1 < too_many {
+    count = min(2 * kept + 1, (kept + too_many) / 2)
+    points = pack(without(@design, flashes[count..]))
+    played = schedule.play(points)
+    are_kept = not flashes[..count].any(flash => flash.falls_short(@dimmed, played))
+    if are_kept and @harm_of(points, @dimmed).is_within(allowed) {
+      (best, kept) = (points, count)
+    } else {
+      too_many = count
+    }
+  }
+
+  best
 }
 
 // Turns on the first of these lights that fit in the spare points and do no more harm than is

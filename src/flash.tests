@@ -167,3 +167,29 @@ test "spare points pass over a flash that would cost too much" {
   while storm.spend_spare_points(edit points, storm.flashes, exact) {}
   expect points.filter(point => point.levels[1] > 0).map(point => point.minute) == [1261]
 }
+
+// Eight flashes after dark, each brighter than the last.
+fn lightning(hold: Int) -> Text {
+  "color white\n" + List.filled_by(8, at => keys(1210 + 20 * at, 1, hold, 600 + 50 * at)).join("")
+}
+
+fn flashes_played(played: Day) -> List<Int> {
+  List.filled_by(8, at => at).filter(at => played[1][1211 + 20 * at] * 2 >= 600 + 50 * at)
+}
+
+test "a curved day lends points to its brightest flashes, as far as 10%" {
+  set_time_limit(120s)
+  arch = "color blue\n08:00 0\n14:00 80 smooth\n20:00 0 smooth\n"
+  wanted = design.parse("points 10\nlimit 300\n{arch}{lightning(0)}")
+  played = played_for(wanted)
+  expect flashes_played(played) == [6, 7]
+  expect audit.worst_miss([wanted.curves[0]], [played[0]]).error <= 100
+}
+
+test "an exact day stays exact, and a flash that fits is played as written" {
+  set_time_limit(120s)
+  bent = blue.replace("19:00 60", "14:00 62\n19:00 60")
+  wanted = design.parse("points 12\nlimit 300\n{bent}{lightning(10)}")
+  played = played_for(wanted)
+  expect played[0] == wanted.curves[0] and played[1][1350..] == wanted.curves[1][1350..]
+}
