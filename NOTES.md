@@ -1,6 +1,10 @@
 # Notes
 
 ## Open questions
+- **If a moon and a flash clash, which rule gives way?** Rule 8 promises a worst error of 10%, so the
+  flashes have to play, and rule 11 may want one dropped to spare a faint stretch a warning. A schedule
+  that keeps both is looked for. If there's none, rule 8 is kept, since it's the older. That didn't
+  happen in any of 812 designs that were made with a moon that's owed, a flash and faint light.
 - **What is owed to a design with several moons?** Rule 8 speaks of one. It's applied to each of up to
   five, and if they can't all be kept, the fewest stretches of light are lost. Every choice of moons
   costs a search, so with six or more, points are only set aside for one that was missed, for all that

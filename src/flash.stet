@@ -39,32 +39,51 @@ type Harm {
   is_warned: List<Bool>,  // for each of the other stretches
 }
 
+// Points that do no more harm than the calm design's allow.
+type Calmer { points: List<Point>, allowed: Harm }
+
 // Returns at most the design's number of points, in order of time.
 pub fn propose(design: Design) -> List<Point> {
   usual = pack(design)
   storm = Storm.of(design)
-  if storm.flashes.is_empty() { return usual }
+  calmer = storm.calmer_than(usual) else return usual
+
+  // A moon that's owed comes with a worst error of at most 10%, which a dropped flash would pass.
+  // If no schedule keeps both rules, the moon's comes first.
+  moonlit = search.keeping_owed_moons(design, usual, calmer.points, rest => {
+    points = pack(rest)
+    Storm.of(rest).calmer_than(points)?.points else points
+  })
+
+  harmless =
+    moonlit.first_where(points => storm.harm_of(points, storm.dimmed).is_within(calmer.allowed))
+  harmless else moonlit.first() else calmer.points
+}
+
+// Returns none if the usual points' flashes cost the rest of the day no more than they may.
+fn Storm.calmer_than(self, usual: [Point]) -> Calmer? {
+  if @flashes.is_empty() { return none }
 
   // This much is allowed however well the calm design does, which saves packing it.
-  harm = storm.harm_of(usual, storm.dimmed)
-  if harm.worst_error <= max_error and not harm.is_warned.has(true) { return usual }
+  harm = @harm_of(usual, @dimmed)
+  if harm.worst_error <= max_error and not harm.is_warned.has(true) { return none }
 
-  calm_design = without(design, storm.flashes)
+  calm_design = without(@design, @flashes)
   var points = pack(calm_design)
-  calm = storm.harm_of(points, target.dimmed_day(calm_design.curves, design.limit))
+  calm = @harm_of(points, target.dimmed_day(calm_design.curves, @design.limit))
   allowed = Harm { ..calm, worst_error: max(calm.worst_error, max_error) }
-  if harm.is_within(allowed) { return usual }
+  if harm.is_within(allowed) { return none }
 
   // A day that's exact stays exact, and one that's already far out has no points to lend.
   if calm.worst_error <= max_error {
     lent = if calm.worst_error == 0 { calm } else { allowed }
-    if storm.pack_with_some_flashes(lent) is some(stormy) { points = stormy }
+    if @pack_with_some_flashes(lent) is some(stormy) { points = stormy }
   }
 
   // New points can leave an old one idle, which may make room for more.
-  missed = storm.most_missed_first(storm.others + storm.flashes)
-  while storm.spend_spare_points(edit points, missed, allowed) {}
-  points
+  missed = @most_missed_first(@others + @flashes)
+  while @spend_spare_points(edit points, missed, allowed) {}
+  Calmer { points, allowed }
 }
 
 fn pack(design: Design) -> List<Point> { search.finish(design, search.propose(design)) }

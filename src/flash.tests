@@ -193,3 +193,30 @@ test "an exact day stays exact, and a flash that fits is played as written" {
   played = played_for(wanted)
   expect played[0] == wanted.curves[0] and played[1][1350..] == wanted.curves[1][1350..]
 }
+
+// The usual points keep the moon and the flash, but lose the first glow to them.
+test "a flash isn't dropped if a moon is owed a worst error of 10%" {
+  set_time_limit(120s)
+  daytime = """
+    limit 500
+    color blue
+    09:54 0
+    12:43 19.1
+    16:14 19.1
+    16:58 0
+    color glow
+    {keys(661, 91, 0, 2)}
+    color other glow
+    {keys(699, 62, 0, 9)}
+    color white
+    {keys(783, 4, 0, 968)}
+    """
+  moonless = design.parse("points 9\n{daytime}")
+  expect played_for(moonless).all(curve => curve.any(level => level > 0))
+  expect audit.worst_miss(moonless.curves, played_for(moonless)).error <= 100
+
+  whole = design.parse("points 12\n{daytime}\ncolor moon\n22:13 0\n23:53 2 smooth\n01:33 0")
+  played = played_for(whole)
+  expect played[4].any(level => level >= 10) and audit.worst_miss(whole.curves, played).error <= 100
+  expect_day_kept(whole)
+}

@@ -58,6 +58,42 @@ pub fn finish(design: Design, take proposed: List<Point>) -> List<Point> {
   schedule.make_safe(design.curves, design.limit, steady.hold(design, proposed))
 }
 
+// A moon is owed if `pack` plays the rest of the design in three fewer points, within 10% and with
+// no light lost. Returns the schedules that keep every such moon within 10%, or none if none is
+// owed. `usual` is what `propose` made of the design, and `other` is a schedule that might replace
+// it.
+pub fn keeping_owed_moons(
+  design: Design,
+  usual: [Point],
+  other: [Point],
+  pack: fn(Design) -> List<Point>,
+) -> List<List<Point>> {
+  moons = moon.find_all(design.curves, design.limit)
+  budget = PointCount.of(design.points - points_per_moon) else return []
+  if moons.size > max_combined_moons { return [] }
+
+  // If a moon is owed, `propose` has found at least this much. Asking saves packing for each one.
+  found = Attempt.of(design, moons, usual)
+  if not (found.keeps_every_moon() or found.plays_everything()) { return [] }
+
+  var owed = List<Moon>(), attempts: List<Attempt> = [Attempt.of(design, moons, other)]
+  for each in moons {
+    curves = moon.day_without(design.curves, [each])
+    rest = Design { names: copy design.names, curves, points: budget, limit: design.limit }
+    var points = pack(rest)
+    if not Attempt.of(rest, [], points).plays_everything() { continue }
+
+    each.add_to(design.curves, edit points)
+    owed.push(each)
+    attempts.push(Attempt.of(design, moons, points))
+  }
+
+  if owed.is_empty() { return [] }
+  (attempts + [found])
+    .filter(attempt => attempt.is_close() and not owed.any(each => attempt.missed_moons.has(each)))
+    .map(attempt => attempt.points)
+}
+
 fn fit(wanted: Day, limit: Brightness, budget: PointCount) -> List<Point> {
   aims = Target.of(wanted, limit)
 
@@ -95,6 +131,8 @@ fn Attempt.of(design: Design, moons: [Moon], take points: List<Point>) -> Attemp
 fn Attempt.is_close(self) -> Bool { @worst_error <= max_error }
 
 fn Attempt.keeps_every_moon(self) -> Bool { @is_close() and @missed_moons.is_empty() }
+
+fn Attempt.plays_everything(self) -> Bool { @is_close() and @lost_stretches == 0 }
 
 fn Attempt.beats(self, other: Attempt) -> Bool {
   @is_close() and (not other.is_close() or @faults() < other.faults())
