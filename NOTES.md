@@ -5,16 +5,6 @@
   flashes have to play, and rule 11 may want one dropped to spare a faint stretch a warning. A schedule
   that keeps both is looked for. If there's none, rule 8 is kept, since it's the older. That didn't
   happen in any of 812 designs that were made with a moon that's owed, a flash and faint light.
-- **What is owed to a design with several moons?** Rule 8 speaks of one. It's applied to each of up to
-  five, and if they can't all be kept, the fewest stretches of light are lost. Every choice of moons
-  costs a search, so with six or more, points are only set aside for one that was missed, for all that
-  were missed, or for them all. A moon that fits can then still be dropped, with the usual warning.
-  That happens in about one in forty tight designs with six to eight moons. Trying every choice would
-  double the time for each moon.
-- **May a moon cost 0.1% more than rule 8 allows?** If it rises or sets while the day's last or first
-  fade is under way, its point splits that fade, which may round down by another 0.1%. Should that
-  make 10.0% into 10.1%, and tuning not win it back, the moon is given up. That didn't happen in any
-  of 418 designs that were made to sit at just 10.0%.
 
 ## Rules that must always hold
 1. When I ask for a color to be dark, it's completely dark.
@@ -29,6 +19,8 @@
    within the limit, and sets, all while the other colors are dark. If the design without it packs in
    three fewer points to a worst error of at most 10%, with no light lost, then in the whole design it
    reaches at least half its peak, and the worst error is at most 10%. Both are apart from dimming.
+   This holds for each of up to five moons, and more get a best effort and the usual warning. A moon
+   whose points would turn a worst error of 10.0% into 10.1% is given up.
 9. No file of mine is replaced unless it's empty or begins as a schedule does.
 10. I'm warned of every stretch of light that stays off, or below half of what my limit allows it.
 11. A flash never costs me the rest of my day. A flash is a stretch of one color's light, between dark
@@ -61,7 +53,8 @@
 - Dim light is protected. Where a color stays below 10% for an hour each way, the search counts its
   errors as if it peaked at 10%, up to ten times their size. The report's errors aren't weighted.
 - A moon may be a night's stretch of a color that's also used by day. The day may be followed less
-  closely to keep a moon, up to a worst error of 10%.
+  closely to keep a moon, up to a worst error of 10%. If several moons can't all be kept, the fewest
+  stretches of light are lost.
 - A stretch that comes on is judged by its played peak, against its peak in the dimmed design. Exactly
   half gets no warning. The warnings go by color, and then by time from that color's first dark minute.
   They're in the summary, so `--minutes` prints none.
