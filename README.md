@@ -68,7 +68,9 @@ flash, so it can still take points from the rest of the day.
 The new packer's error can be larger than the old one's when points are scarce, since it spends some
 on keeping the dark, the moon and other dim light, which the old one doesn't. A design like the example
 packs in under a second, and one with 255 colors and one point takes a minute or two. If a moon is
-hard to keep, the search is run again: once more for one moon, and up to 31 times more for five.
+hard to keep, the search is run again: once more for one moon, and up to 31 times more for five. If
+flashes have to be dropped, all that is repeated to find how many fit: a few times for a few flashes,
+and about 30 times for the thousands in slow/storm.sh, which takes two minutes.
 
 ## What's proved, checked and tested
 

@@ -74,7 +74,7 @@ fn Storm.calmer_than(self, usual: [Point]) -> Calmer? {
   allowed = Harm { ..calm, worst_error: max(calm.worst_error, max_error) }
   if harm.is_within(allowed) { return none }
 
-  // A day that's exact stays exact, and one that's already far out has no points to lend.
+  // An exact day lends the flashes no points, and one that's already far out has none to lend.
   if calm.worst_error <= max_error {
     lent = if calm.worst_error == 0 { calm } else { allowed }
     if @pack_with_some_flashes(lent) is some(stormy) { points = stormy }
@@ -147,8 +147,7 @@ fn Storm.most_missed_first(self, lights: [Light]) -> List<Light> {
 
 // A curved day uses every point that it's given, so none would ever be spare for a flash. This
 // packs the design with as many of its most missed flashes as play well and do no more harm than is
-// allowed. Each try is a search, so their number is doubled until it fails, and the gap then
-// halved.
+// allowed. Each try is a search, so it doubles their number until that fails, and then bisects.
 fn Storm.pack_with_some_flashes(self, allowed: Harm) -> List<Point>? {
   flashes = @most_missed_first(@flashes)
   var best: List<Point>? = none, kept = 0, too_many = flashes.size

@@ -59,9 +59,8 @@ pub fn finish(design: Design, take proposed: List<Point>) -> List<Point> {
 }
 
 // A moon is owed if `pack` plays the rest of the design in three fewer points, within 10% and with
-// no light lost. Returns the schedules that keep every such moon within 10%, or none if none is
-// owed. `usual` is what `propose` made of the design, and `other` is a schedule that might replace
-// it.
+// no light lost. If any is, this returns the schedules that keep every such moon within 10%.
+// `usual` is what `propose` made of the design, and `other` is a schedule that might replace it.
 pub fn keeping_owed_moons(
   design: Design,
   usual: [Point],
