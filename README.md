@@ -91,8 +91,8 @@ and about 30 times for the thousands in slow/storm.sh, which takes two minutes.
   putting each curve under its color's name, and a fade's exact shape, are only tested.
 - Whatever the search proposes, the final points keep every dark minute dark and stay within the
   limit, all through every fade, if the fades are straight and round down.
-- If the design is never over its limit, each of the final points has a color with one level all day
-  at just that level.
+- If the design is never over its limit, a color with one level all day has just that level in each of
+  the final points.
 - A schedule that passed the checks below has no jump at midnight. No color moves by more than a
   minute's share of the fade from the last point to the first.
 
@@ -109,8 +109,8 @@ every minute, midnight included, is the fade that was planned. That a schedule p
 - That light which doesn't fit doesn't put out the rest, and that no point is spent on nothing.
 - How closely the search follows the curves. The example has to stay within 3.9%, and twelve fixed
   days within about 2% of today's average errors. A drawn design may be at most an eighth and 1% worse
-  than a plain packer's best with as many points, unless it has a moon and is within 10%. The search
-  finds a good schedule, but not always the best one.
+  than a plain packer's best with as many points, before any flashes are dropped, unless it has a moon
+  and is within 10%. The search finds a good schedule, but not always the best one.
 
 ## The code
 - legacy/ has the older C packer and reader, and reef.h there describes the schedule's bytes.

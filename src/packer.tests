@@ -3,6 +3,7 @@ import ./design
 import ./legacy { BadImage, Legacy }
 import ./model { Budget, Color, Key, Limit, Sketch }
 import ./model_packer { Goal, plain_error }
+import ./model_report
 import ./moon
 import ./target
 
@@ -128,7 +129,16 @@ test "any design is packed within the rules, and about as closely as by a plain 
   expect_close(sketch, wanted, played)
 }
 
-fn expect_close(sketch: Sketch, wanted: Design, played: Day) {
+fn has_flash(sketch: Sketch) -> Bool {
+  sketch.curves().any(curve => model_report.stretches(curve).any(stretch => {
+    stretch.size <= 15 and stretch.any(minute => curve[minute] > 100)
+  }))
+}
+
+fn expect_close(sketch: Sketch, wanted: Design, saved: Day) {
+  // A flash may be dropped afterwards, whatever its error. flash.tests says when.
+  played = if has_flash(sketch) { schedule.play(search.propose(wanted)) } else { saved }
+
   // The search may be an eighth and 1% worse than the plain packer, by the steps that its tolerance
   // takes and its rounding.
   error = Goal.of(sketch).worst_error(played.map(curve => curve.map(level => Int(level))))
@@ -137,6 +147,19 @@ fn expect_close(sketch: Sketch, wanted: Design, played: Day) {
   // Points that are set aside for a moon may cost the day more than that, up to 10%.
   has_moon = not moon.find_all(wanted.curves, wanted.limit).is_empty()
   expect is_close or (has_moon and error_apart_from_dimming(wanted, played) <= 100)
+}
+
+fn color_of(keys: [(Minute, Level)]) -> Color {
+  all = keys.map(((minute, level)) => Key { minute, light: :lit(level), is_smooth: false })
+  Color { first: all[0], others: all }
+}
+
+test "a day with a flash that's dropped is still searched as closely as by a plain packer" {
+  blue = color_of([(480, 0), (540, 300), (1140, 300), (1200, 0)])
+  white = color_of([(1320, 0), (1321, 900), (1322, 0)])
+  sketch = Sketch { first: blue, others: [white, none], points: 5, limit: 3000 }
+  wanted = design.parse(sketch.text())
+  expect_close(sketch, wanted, packed(wanted).played)
 }
 
 // With so few points the tolerance is wide, and a color that just touches 0 needs one at that time.
