@@ -1,10 +1,7 @@
 # Notes
 
 ## Open questions
-- **If a moon and a flash clash, which rule gives way?** Rule 8 promises a worst error of 10%, so the
-  flashes have to play, and rule 11 may want one dropped to spare a faint stretch a warning. A schedule
-  that keeps both is looked for. If there's none, rule 8 is kept, since it's the older. That didn't
-  happen in any of 812 designs that were made with a moon that's owed, a flash and faint light.
+None.
 
 ## Rules that must always hold
 1. When I ask for a color to be dark, it's completely dark.
@@ -27,7 +24,14 @@
     minutes, that lasts at most 15 minutes and peaks above 10% as written. Compare my schedule with the
     one for the same design with its flashes dark, both outside the flashes' minutes. Its worst error,
     apart from dimming, is at most 10% or that schedule's, whichever is more. No other stretch gets a
-    warning unless it gets one there too.
+    warning unless it gets one there too. If no schedule keeps both this rule and rule 8, the moon wins.
+12. No color is ever dimmer in a later week than in the same minute of an earlier one, and no week is
+    ever brighter than the full schedule.
+13. Every week keeps my darkness and my limit, joins at midnight and fits my controller, and its figures
+    are those of playing back its file.
+14. If any file is refused, none is written.
+
+Rules 7, 8, 10 and 11, and the promise about steady colors, concern the full schedule alone.
 
 ## Other rules
 - The controller's format is the one in legacy/reef.h: levels in tenths of a percent, straight fades
@@ -66,4 +70,17 @@
 - A mistake in the design, and SCHEDULE being DESIGN, are reported before a SCHEDULE file that isn't a
   schedule. That file is looked at just before the save, and isn't locked in between.
 - The schedule is saved before the report is printed, so it stays if printing fails.
-- Only the new packer's schedule is saved.
+- Only the new packer's schedules are saved.
+- `--acclimate` and `--weeks` go together. Week K's share is ACCLIMATE + (100 − ACCLIMATE) × (K − 1) /
+  WEEKS, rounded down to a whole percent. SCHEDULE gets the same bytes as without them.
+- A week has the full schedule's times. Each level is the full schedule's times the share, rounded down
+  to a tenth of a percent, but a lit level never falls below 0.1%.
+- Night light keeps the full schedule's levels in every week. It's a stretch of one color's light that,
+  as written, is at its peak in some minute when no color is above 10%. A color that's never dark is one
+  stretch.
+- A week's worst error is measured from the dimmed design, with each minute's levels scaled as a
+  point's are. Its daily light is a percentage of the dimmed design's, rounded down.
+- Nothing is written until every schedule has passed its playback, and every file its checks: SCHEDULE
+  first, and then the weeks in order. The weeks are written in order, and SCHEDULE last. A failed write
+  stops the run with no report, and each file is whole, old or new.
+- Files of later weeks, from an earlier run, are left alone.
