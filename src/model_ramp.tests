@@ -1,0 +1,47 @@
+// The model's weeks of acclimation. Like model.tests, it calls none of the program's code.
+
+import ./model { Sketch }
+import ./model_report { Point, highest, stretches }
+
+pub type Percent = Int where 10 <= it <= 99
+pub type Weeks = Int where 1 <= it <= 52
+pub data Ramp { acclimate: Percent, weeks: Weeks }
+
+// The first week is number 1.
+pub fn Ramp.share(self, week: Int) -> Int {
+  (@acclimate * @weeks + (100 - @acclimate) * (week - 1)).floor_div(@weeks)
+}
+
+// For each color, the minutes in which it's night light.
+fn night_minutes(sketch: Sketch) -> List<Set<Int>> {
+  wanted = sketch.curves()
+  wanted.map(curve => {
+    var found = Set<Int>()
+    for stretch in stretches(curve) {
+      peak = highest(stretch.map(minute => curve[minute]))
+      for minute in stretch.filter(minute => curve[minute] == peak) {
+        if highest(wanted.map(other => other[minute])) <= 100 {
+          found.extend(stretch)
+          break
+        }
+      }
+    }
+
+    found
+  })
+}
+
+pub fn scaled(sketch: Sketch, points: [Point], share: Int) -> List<Point> {
+  night = night_minutes(sketch)
+  var week = copy points
+  for edit point in week {
+    for color in 0..night.size {
+      if night[color].has(point.minute) { continue }
+      was_lit = point.levels[color] > 0
+      point.levels[color] = (point.levels[color] * share).floor_div(100)
+      if was_lit and point.levels[color] == 0 { point.levels[color] = 1 }
+    }
+  }
+
+  week
+}

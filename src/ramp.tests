@@ -1,0 +1,91 @@
+import ./day { Minute }
+import ./design
+import ./model { Color, Key, Sketch }
+import ./model_ramp { Ramp }
+import ./model_report
+
+expect shares(50, 4) == [50, 62, 75, 87] and shares(99, 1) == [99]
+
+test "any ramp has the model's shares" (ramp: Ramp) {
+  expect shares(ramp.acclimate, ramp.weeks)
+    == List.filled_by(ramp.weeks, passed => Share(ramp.share(passed + 1)))
+}
+
+test "a level rounds down, but stays lit" {
+  levels: List<Level> = [0, 1, 9, 19, 20, 999, 1000]
+  expect levels.map(level => scaled_level(level, 10, false)) == [0, 1, 1, 1, 2, 99, 100]
+  expect levels.map(level => scaled_level(level, 10, true)) == levels
+}
+
+const daytime = "color blue\n08:00 0\n10:00 80\n18:00 80\n20:00 0\n"
+
+// How many minutes of the last color are night light.
+fn night_minutes(colors: Str) -> Int {
+  night = NightLight.of(design.parse("points 9\nlimit 5\n{colors}").curves)
+  night.by_color[night.by_color.size - 1].count(is_night_light => is_night_light)
+}
+
+test "a moon and a steady glow are night light, but a faint red at noon isn't" {
+  expect night_minutes("{daytime}color moon\n23:00 0\n00:00 6\n01:00 0") == 119
+  expect night_minutes("{daytime}color glow\n00:00 0.5") == 1440
+  expect night_minutes("{daytime}color red\n07:00 0\n12:00 8\n21:00 0") == 0
+}
+
+test "a daytime color's own moon is night light, but not its dawn" {
+  expect night_minutes("{daytime}23:00 0\n00:00 6\n01:00 0") == 119
+}
+
+test "a color that's never dark is one stretch, judged at its peak" {
+  expect night_minutes("{daytime}color glow\n00:00 1\n12:00 2") == 0
+  expect night_minutes("{daytime}color glow\n00:00 2\n12:00 1") == 1440
+}
+
+test "it's night at 10% as written, but not at 10.1%, whatever the limit" {
+  moon = "color moon\n23:00 0\n00:00 6\n01:00 0"
+  expect night_minutes("color a\n00:00 10\ncolor b\n00:00 10\n{moon}") == 119
+  expect night_minutes("color a\n00:00 10.1\n{moon}") == 0
+  expect night_minutes("color a\n00:00 10.1") == 0
+}
+
+test "one minute of a flat peak is enough to make night light" {
+  // Blue is above 10% from 08:16 to 19:44.
+  (start, end) = each((495, 600), (600, 1185), (496, 1184))
+  keys = [(start - 1, 0), (start, 5), (end, 5), (end + 1, 0)]
+  red = keys.map(((minute, level)) => "{model.time_text(minute)} {level}\n").join("")
+  expect night_minutes("{daytime}color red\n{red}")
+    == if start == 496 { 0 } else { end - start + 1 }
+}
+
+// Levels on both sides of 10%, so that drawn designs often have some night and some day.
+type Dusky = Int where 0 <= it <= 130
+
+fn dusky_color(keys: [(Minute, Dusky?)]) -> Color {
+  all = keys.map(((minute, level)) => {
+    Key {
+      minute,
+      light: if level is some(tenths) { :lit(tenths) } else { :dark },
+      is_smooth: false,
+    }
+  })
+
+  Color { first: all[0], others: all }
+}
+
+test "any minute of any design is scaled as the model's is" (
+  keys: [[(Minute, Dusky?); 6]; 3],
+  share: Share,
+) {
+  colors = keys.map(color => dusky_color(color))
+  sketch = Sketch { first: colors[0], others: [colors[1], colors[2]], points: 1, limit: 50 }
+  wanted = design.parse(sketch.text()).curves
+  points =
+    List.filled_by(1440, minute => Point { minute, levels: wanted.map(curve => curve[minute]) })
+  expect as_model(scaled_points(points, share, NightLight.of(wanted)))
+    == model_ramp.scaled(sketch, as_model(points), share)
+}
+
+fn as_model(points: [Point]) -> List<model_report.Point> {
+  points.map(point => {
+    model_report.Point { minute: point.minute, levels: point.levels.map(level => Int(level)) }
+  })
+}
