@@ -3,6 +3,8 @@
 
 import ./audit
 import ./day { Day, Level, day_minutes }
+import ./design { Design }
+import ./packer { Playback }
 import ./schedule { Point }
 
 // Shares are whole percentages of the full schedule.
@@ -14,7 +16,7 @@ pub type WeekCount = Int where 1 <= it <= 52
 // It's night while no color is above this level.
 const max_night_level = 100
 
-pub fn shares(first: FirstShare, weeks: WeekCount) -> List<Share> {
+pub fn weekly_shares(first: FirstShare, weeks: WeekCount) -> List<Share> {
   List.filled_by(weeks, passed => first + (full_share - first) * passed / weeks)
 }
 
@@ -43,7 +45,7 @@ fn scaled_level(level: Level, share: Share, is_night_light: Bool) -> Level {
   if is_night_light or level == 0 { level } else { max(level * share / full_share, 1) }
 }
 
-pub fn scaled_points(points: [Point], share: Share, night: NightLight) -> List<Point> {
+fn scaled_points(points: [Point], share: Share, night: NightLight) -> List<Point> {
   points.map(point => {
     levels = List.filled_by(point.levels.size, color => {
       scaled_level(point.levels[color], share, night.by_color[color][point.minute])
@@ -51,4 +53,20 @@ pub fn scaled_points(points: [Point], share: Share, night: NightLight) -> List<P
 
     Point { ..point, levels }
   })
+}
+
+pub data Week { share: Share, playback: Playback }
+
+// Plays a week back at each share, and fails unless they all pass the full schedule's checks.
+pub fn checked_weeks(design: Design, points: [Point], shares: [Share]) -> List<Week> {
+  night = NightLight.of(design.curves)
+  var weeks = List<Week>()
+  for share in shares {
+    weeks.push(Week {
+      share,
+      playback: packer.checked(design, scaled_points(points, share, night)),
+    })
+  }
+
+  weeks
 }

@@ -1,13 +1,13 @@
 import ./day { Minute }
-import ./design
+import ./legacy { Legacy }
 import ./model { Color, Key, Sketch }
 import ./model_ramp { Ramp }
 import ./model_report
 
-expect shares(50, 4) == [50, 62, 75, 87] and shares(99, 1) == [99]
+expect weekly_shares(50, 4) == [50, 62, 75, 87] and weekly_shares(99, 1) == [99]
 
 test "any ramp has the model's shares" (ramp: Ramp) {
-  expect shares(ramp.acclimate, ramp.weeks)
+  expect weekly_shares(ramp.acclimate, ramp.weeks)
     == List.filled_by(ramp.weeks, passed => Share(ramp.share(passed + 1)))
 }
 
@@ -88,4 +88,47 @@ fn as_model(points: [Point]) -> List<model_report.Point> {
   points.map(point => {
     model_report.Point { minute: point.minute, levels: point.levels.map(level => Int(level)) }
   })
+}
+
+// The search is slow, and any safe points will do, so these are drawn.
+test "any ramp only gets brighter, and keeps the dark and the limit" (
+  sketch: Sketch,
+  first: (Minute, [Level; 3]),
+  others: List<(Minute, [Level; 3])>,
+  ramp: Ramp,
+) {
+  set_time_limit(120s)
+  wanted = design.parse(sketch.text())
+  var drawn = ([first] + others.first_items(sketch.points - 1)).map(((minute, levels)) => {
+    Point { minute, levels: copy levels[..wanted.names.size] }
+  })
+
+  drawn.sort_by(point => point.minute)
+  drawn.dedup_by(point => point.minute)
+  points = schedule.make_safe(wanted.curves, wanted.limit, drawn)
+  weeks = checked_weeks(wanted, points, weekly_shares(ramp.acclimate, ramp.weeks))
+  expect weeks.size == ramp.weeks
+
+  var later = model_report.play(as_model(points))
+  for week in reverse weeks {
+    played = model_report.play(model_report.points_in(week.playback.image))
+    expect model_report.highest(model_report.combined(played)) <= sketch.limit
+    for color, curve in played {
+      for minute, level in curve {
+        expect level <= later[color][minute] and (wanted.curves[color][minute] > 0 or level == 0)
+      }
+    }
+
+    later = played
+  }
+}
+
+test "a week that fails its playback fails the ramp" {
+  wanted = design.parse("points 1\nlimit 100\ncolor a\n12:00 50")
+  Legacy.play.answer_next(List.filled(1440, u16(250)))
+  Legacy.play.answer_next(List.filled(1440, u16(500)))
+  points = [Point { minute: 0, levels: [500] }]
+  expect checked_weeks(wanted, points, [50, 75]) fails packer.FailedCheck {
+    reason: "it doesn't fade from point to point",
+  }
 }
