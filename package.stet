@@ -3,6 +3,9 @@ stet 55 sha384:26ddffcae810c9e652173bd82c143449b901fbec22662ef3d37be99e9c436ea6b
 // All that this program may access. If its code needs more, stet check says what to add.
 limits src/main.stet
   may read $1
-  may edit $2
+  // The weeks' files are beside SCHEDULE, in any folder, and no narrower line can name those. The
+  // claims in src/main.stet say which files are saved.
+  may edit anything
+  only src/main may use files, system.Path.any_links
 
 foreign src/legacy sandboxed

@@ -1,13 +1,14 @@
-// reefpack DESIGN SCHEDULE [--minutes]
+// reefpack DESIGN SCHEDULE [--minutes] [--acclimate PERCENT --weeks COUNT]
 //
 // Packs a design into a schedule for the lamp's controller, and compares it with the older
-// packer's.
+// packer's. It can also write a dimmer schedule for each of a new coral's first weeks.
 import cli
 import io
 import system
 import ./design
 import ./image
 import ./packer
+import ./ramp
 import ./report
 
 // Whether this is the design in the file that the DESIGN argument names.
@@ -85,12 +86,30 @@ claim never uses Console except [io.write_stdout, cli.read, cli.report]
 
 // Fits a day of light into the few time points that the lamp's controller can store.
 data Options {
-  design: cli.File,    // the colors' curves, the number of points and the limit
+  design: cli.File,  // the colors' curves, the number of points and the limit
   schedule: cli.File,  // where to write the schedule for the controller
-  minutes: Bool,       // print every minute of both playbacks as CSV, in place of the summary
+  minutes: Bool,  // print every minute of both playbacks as CSV, in place of the summary
+  acclimate: ramp.FirstShare?,  // start new corals at this share of the light, from 10 to 99
+  weeks: ramp.WeekCount?,  // raise it over 1 to 52 weeks, in SCHEDULE.week1 and so on
+} where (acclimate is none) == (weeks is none), "--acclimate and --weeks have to be given together"
+
+Options is cli.Cli {
+  design as "DESIGN",
+  schedule as "SCHEDULE",
+  acclimate as "--acclimate PERCENT",
+  weeks as "--weeks COUNT"
 }
 
-Options is cli.Cli { design as "DESIGN", schedule as "SCHEDULE" }
+fn Options.shares(self) -> List<ramp.Share> {
+  first = @acclimate else return []
+  ramp.weekly_shares(first, @weeks else panic("the two options go together"))
+}
+
+// The first week is number 1. Its file may be a link, as SCHEDULE may.
+fn Options.week_path(self, number: Int) -> Path {
+  path: Path = "{@schedule.path()}.week{number}"
+  path.any_links()
+}
 
 table Status   | exit_code: u8 {
   bad_design   | 1
@@ -123,18 +142,31 @@ fn may_replace(path: Path) -> Bool {
   count == 0 or start[..count] == image.signature
 }
 
-fn save_schedule(options: Options, bytes: [u8]) {
+fn check_file(options: Options, path: Path, refusal: Str) {
+  if io.is_same_file(options.design.path(), path) {
+    fail Failure { status: :bad_usage, message: "the schedule would overwrite the design" }
+  }
+
+  if not may_replace(path) { fail Failure { status: :bad_usage, message: refusal } }
+}
+
+fn check_files(options: Options, week_count: Size) {
+  check_file(
+    options,
+    options.schedule.path(),
+    "the SCHEDULE file isn't a schedule, so it wasn't replaced",
+  )
+  for number in 1..=week_count {
+    refusal = "the file for week {number} isn't a schedule, so nothing was written"
+    check_file(options, options.week_path(number), refusal)
+  }
+}
+
+fn save_schedules(options: Options, full: [u8], weeks: [ramp.Week]) {
   {
-    if io.is_same_file(options.design.path(), options.schedule.path()) {
-      fail Failure { status: :bad_usage, message: "the schedule would overwrite the design" }
-    }
-
-    if not may_replace(options.schedule.path()) {
-      message = "the SCHEDULE file isn't a schedule, so it wasn't replaced"
-      fail Failure { status: :bad_usage, message }
-    }
-
-    io.save(options.schedule.path(), bytes)
+    check_files(options, weeks.size)
+    for index, week in weeks { io.save(options.week_path(index + 1), week.playback.image) }
+    io.save(options.schedule.path(), full)
   } catch io.Error(e) {
     fail Failure { status: :write_failed, message: "{e}" }
   }
@@ -143,12 +175,16 @@ fn save_schedule(options: Options, bytes: [u8]) {
 fn run(options: Options) {
   wanted = read_design(options)
   points = packer.choose_points(wanted)
-  (older, newer) = (packer.older(wanted), packer.checked(wanted, points)) catch e {
+  (older, newer, weeks) = (
+    packer.older(wanted),
+    packer.checked(wanted, points),
+    ramp.checked_weeks(wanted, points, options.shares()),
+  ) catch e {
     message = "the schedule failed its playback, so it wasn't written: {e.reason}"
     fail Failure { status: :failed_check, message }
   }
 
-  save_schedule(options, newer.image)
+  save_schedules(options, newer.image, weeks)
   text = if options.minutes {
     report.minutes(wanted, older, newer)
   } else {

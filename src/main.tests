@@ -1,5 +1,6 @@
 // These tests run the real main, and the real C code, on a simulated machine.
 import file_details
+import tasks
 import server/scenarios { CommandResult, check_all_or_nothing, check_concurrent }
 import server/scenarios { read_file, read_file_bytes, run_command, write_file }
 import ./legacy
@@ -546,4 +547,144 @@ test "whatever fails, the schedule is the old one or the new one" with scenarios
 
 test "two runs at once act as if one ran after the other" with scenarios {
   with_tool(() => check_concurrent("triangle out", "steady out"))
+}
+
+const two_colors = """
+  points 4
+  limit 200
+  color blue
+  08:00 0
+  10:00 80
+  18:00 80
+  20:00 0
+  color white
+  08:00 0
+  10:00 40
+  18:00 30
+  20:00 0
+  """
+
+fn saved_at(name: Str) -> List<u8> { read_file_bytes("./{name}") else panic("it was written") }
+
+test "it writes a file for each week, and the same SCHEDULE as without them" with scenarios {
+  with_tool(() => {
+    write_file("reef.txt", two_colors)
+    write_file("out.week1", "")
+    write_file("out.week2", yesterday)
+    write_file("out.week5", yesterday)
+    expect run_command("reef.txt out --acclimate 50 --weeks 4").exit_code == 0
+    for index, (blue, white) in [(400, 150), (496, 186), (600, 225), (696, 261)] {
+      points = model_report.points_in(saved_at("out.week{index + 1}"))
+      expect points.map(point => point.minute) == [480, 600, 1080, 1200]
+      expect points[2].levels == [blue, white]
+    }
+
+    expect read_file("out.week5") == yesterday
+    expect run_command("reef.txt plain").exit_code == 0
+    expect saved_at("out") == saved_at("plain") and read_file("plain.week1") is none
+  })
+}
+
+test "a ramp's options go together, and are whole numbers in range" with scenarios {
+  with_tool(() => {
+    options = each(
+      "--acclimate 50",
+      "--weeks 4",
+      "--acclimate 9 --weeks 4",
+      "--acclimate 100 --weeks 4",
+      "--acclimate 50.5 --weeks 4",
+      "--acclimate 50% --weeks 4",
+      "--acclimate 50 --weeks 0",
+      "--acclimate 50 --weeks -1",
+      "--acclimate 50 --weeks 53",
+    )
+    ran = run_command("triangle out {options}")
+    expect ran.exit_code == 2 and ran.stdout == ""
+    expect read_file("out") == yesterday and read_file("out.week1") is none
+  })
+}
+
+test "the first file that's refused is reported, and none is written" with scenarios {
+  overwrites = "reefpack: the schedule would overwrite the design\n"
+  week_two = "reefpack: the file for week 2 isn't a schedule, so nothing was written\n"
+  (source, others, stderr) = each(
+    ("triangle", "out.week2", week_two),
+    ("triangle", "out.week2 out.week4", week_two),
+    ("triangle", "out out.week1", not_a_schedule),
+    ("out.week3", "", overwrites),
+    ("out.week3", "out.week4", overwrites),
+    ("out.week3", "out.week2", week_two),
+    ("out", "out.week1", overwrites),
+  )
+  names = ["out", "out.week1", "out.week2", "out.week3", "out.week4"]
+  with_tool(() => {
+    write_file("./{source}", two_colors)
+    for name in others.words() { write_file("./{name}", steady) }
+    before = names.map(name => read_file("./{name}"))
+    expect run_command("{source} out --acclimate 50 --weeks 4")
+      == CommandResult { exit_code: 2, stderr }
+    expect names.map(name => read_file("./{name}")) == before
+  })
+}
+
+test "a design that's named like a week's file is read like any other" with scenarios {
+  with_tool(() => {
+    expect run_command("reef.bin.week1 other.bin") == CommandResult {
+      exit_code: 2,
+      stderr: "reefpack: \"reef.bin.week1\": no such file or folder\n",
+    }
+  })
+}
+
+test "a failed write stops the run, after the earlier weeks and before SCHEDULE" with scenarios {
+  with_tool(() => {
+    write_file("out.week2", yesterday)
+    scenarios.main_host().edit_disk(disk => {
+      with Fs, Disk, FileInfo, FileControl = edit disk { file_details.chmod("out.week2", 0o400) }
+    })
+
+    expect run_command("triangle out --acclimate 50 --weeks 3")
+      == CommandResult { exit_code: 3, stderr: "reefpack: \"./out.week2\": access is denied\n" }
+    expect legacy.play(saved_at("out.week1"))[0][720] == 450
+    expect read_file("out.week2") == yesterday and read_file("out.week3") is none
+    expect read_file("out") == yesterday
+  })
+}
+
+const ramp_suffixes: List<Text> = [".week1", ".week2", ""]
+
+// A two-week ramp's files, in the order in which they're written.
+fn ramp_at(name: Str) -> List<List<u8>> { ramp_suffixes.map(suffix => saved_at("{name}{suffix}")) }
+
+test "whatever fails, each file of a ramp is whole, and they're replaced in order" with scenarios {
+  set_time_limit(120s)
+  with_tool(() => {
+    expect run_command("triangle wanted --acclimate 50 --weeks 2").exit_code == 0
+    for suffix in ramp_suffixes { write_file("./out{suffix}", yesterday) }
+    ran = simulate(() => run_command("triangle out --acclimate 50 --weeks 2"))
+
+    (found, wanted) = (ramp_at("out"), ramp_at("wanted"))
+    done = found.count(contents => contents != yesterday.bytes)
+    expect found[..done] == wanted[..done]
+    expect done == 3 or (ran.exit_code != 0 and ran.stdout == "")
+  })
+}
+
+test "two ramps at once leave each file whole, from one or the other" with scenarios {
+  set_time_limit(120s)
+  designs = ["triangle", "steady"]
+  with_tool(() => {
+    for name in designs {
+      expect run_command("{name} {name}.bin --acclimate 50 --weeks 2").exit_code == 0
+    }
+
+    runs = simulate(only: [], () => tasks.map_index(2, index => {
+      run_command("{designs[index]} out --acclimate 50 --weeks 2")
+    }))
+
+    expect runs.all(ran => ran.exit_code == 0)
+    for index, contents in ramp_at("out") {
+      expect designs.any(name => ramp_at("{name}.bin")[index] == contents)
+    }
+  })
 }
