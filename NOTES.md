@@ -83,4 +83,6 @@ Rules 7, 8, 10 and 11, and the promise about steady colors, concern the full sch
 - Nothing is written until every schedule has passed its playback, and every file its checks: SCHEDULE
   first, and then the weeks in order. The weeks are written in order, and SCHEDULE last. A failed write
   stops the run with no report, and each file is whole, old or new.
+- A week's file may be a link, as SCHEDULE may. If links make two of a run's files the same one, the run
+  is refused with exit 2, after the other checks, since a brighter schedule would replace a dimmer one.
 - Files of later weeks, from an earlier run, are left alone.

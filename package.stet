@@ -6,6 +6,6 @@ limits src/main.stet
   // The weeks' files are beside SCHEDULE, in any folder, and no narrower line can name those. The
   // claims in src/main.stet say which files are saved.
   may edit anything
-  only src/main may use files, system.Path.any_links
+  only src/main may use files, system.Path.any_links, file_details.resolve_link
 
 foreign src/legacy sandboxed

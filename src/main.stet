@@ -3,6 +3,7 @@
 // Packs a design into a schedule for the lamp's controller, and compares it with the older
 // packer's. It can also write a dimmer schedule for each of a new coral's first weeks.
 import cli
+import file_details
 import io
 import system
 import ./design
@@ -54,7 +55,7 @@ claim before io.save(path, _) {
   }
 }
 
-claim never uses files except [io.read_text, io.is_same_file, may_replace, io.save]
+claim never uses files except [io.read_text, io.is_same_file, may_replace, is_same_place, io.save]
 
 // Whether these are the two packers' playbacks of the keeper's design, and the new one was saved.
 spec fn are_compared(
@@ -142,6 +143,14 @@ fn may_replace(path: Path) -> Bool {
   count == 0 or start[..count] == image.signature
 }
 
+// Whether saving to either would replace the other, even if there's no such file yet.
+fn is_same_place(first: Path, second: Path) -> Bool {
+  claim never uses files except [files.read]
+
+  (one, other) = (file_details.resolve_link(first), file_details.resolve_link(second))
+  io.is_within(one, other) and io.is_within(other, one)
+}
+
 fn check_file(options: Options, path: Path, refusal: Str) {
   if io.is_same_file(options.design.path(), path) {
     fail Failure { status: :bad_usage, message: "the schedule would overwrite the design" }
@@ -159,6 +168,19 @@ fn check_files(options: Options, week_count: Size) {
   for number in 1..=week_count {
     refusal = "the file for week {number} isn't a schedule, so nothing was written"
     check_file(options, options.week_path(number), refusal)
+  }
+
+  // If a link made two of them one file, the brighter schedule would replace the dimmer one.
+  var others: List<Path> = [options.schedule.path()]
+  for number in 1..=week_count {
+    path = options.week_path(number)
+    if others.any(other => is_same_place(path, other)) {
+      message =
+        "the file for week {number} is also another of this run's files, so nothing was written"
+      fail Failure { status: :bad_usage, message }
+    }
+
+    others.push(path)
   }
 }
 

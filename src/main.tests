@@ -636,6 +636,42 @@ test "a design that's named like a week's file is read like any other" with scen
   })
 }
 
+fn link(name: Path, to: Path) {
+  scenarios.main_host().edit_disk(disk => {
+    with Fs, Disk, FileInfo, FileControl = edit disk { file_details.make_symlink(to, name) }
+  })
+}
+
+test "a week's file that's a link counts as the file that it leads to" with scenarios {
+  with_tool(() => {
+    link("out.week1", to: "card")
+    link("out.week2", to: "steady")
+    expect run_command("steady out --acclimate 50 --weeks 2") == CommandResult {
+      exit_code: 2,
+      stderr: "reefpack: the schedule would overwrite the design\n",
+    }
+
+    expect run_command("triangle out --acclimate 50 --weeks 2").exit_code == 2
+    expect read_file("card") is none and read_file("steady") == steady
+
+    expect run_command("triangle out --acclimate 50 --weeks 1").exit_code == 0
+    expect legacy.play(saved_at("card"))[0][720] == 450
+  })
+}
+
+test "two files that a link makes one are refused, even if it isn't there yet" with scenarios {
+  (name, target) = each(("new", "new.week2"), ("new.week2", "new"), ("new.week1", "new.week2"))
+  contents: Str? = each(none, yesterday)
+  with_tool(() => {
+    if contents is some(text) { write_file("./{target}", text) }
+    link("./{name}", to: system.any_path(target))
+    message = "the file for week 2 is also another of this run's files, so nothing was written"
+    expect run_command("triangle new --acclimate 50 --weeks 3")
+      == CommandResult { exit_code: 2, stderr: "reefpack: {message}\n" }
+    expect read_file("./{target}") == contents and read_file("new.week3") is none
+  })
+}
+
 test "a failed write stops the run, after the earlier weeks and before SCHEDULE" with scenarios {
   with_tool(() => {
     write_file("out.week2", yesterday)
