@@ -75,7 +75,7 @@ spec fn are_compared(
 
 // All that's ever printed, apart from the help, is a report on those two playbacks.
 claim before io.write_stdout(printed) {
-  any report.summary(wanted, _, older, newer) returned text {
+  any report.summary(wanted, _, older, newer, _) returned text {
     printed == text.bytes and are_compared(wanted, older, newer)
   }
     or any report.minutes(wanted, older, newer) returned text {
@@ -210,7 +210,7 @@ fn run(options: Options) {
   text = if options.minutes {
     report.minutes(wanted, older, newer)
   } else {
-    report.summary(wanted, points, older, newer)
+    report.summary(wanted, points, older, newer, weeks)
   }
 
   io.write_stdout(text) catch e {

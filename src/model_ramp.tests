@@ -1,7 +1,7 @@
 // The model's weeks of acclimation. Like model.tests, it calls none of the program's code.
 
 import ./model { Sketch }
-import ./model_report { Point, highest, stretches }
+import ./model_report { Point, combined, highest, percent, play, points_in, stretches }
 
 pub type Percent = Int where 10 <= it <= 99
 pub type Weeks = Int where 1 <= it <= 52
@@ -44,4 +44,34 @@ pub fn scaled(sketch: Sketch, points: [Point], share: Int) -> List<Point> {
   }
 
   week
+}
+
+// What should follow the summary, if these images were saved for the weeks and then for SCHEDULE.
+pub fn table_text(sketch: Sketch, ramp: Ramp, images: [List<u8>]) -> Text {
+  dimmed = model_report.dimmed(sketch.curves(), sketch.limit)
+  asked = combined(dimmed).sum()
+  every_minute =
+    List.filled_by(1440, minute => Point { minute, levels: dimmed.map(curve => curve[minute]) })
+
+  var rows: List<List<Text>> = [["week", "share", "daily light", "highest", "worst error"]]
+  for index, image in images {
+    (label, share) = if index == ramp.weeks {
+      ("full", 100)
+    } else {
+      ("{index + 1}", ramp.share(index + 1))
+    }
+
+    played = play(points_in(image))
+    aims = scaled(sketch, every_minute, share)
+    wanted = List.filled_by(played.size, color => aims.map(aim => aim.levels[color]))
+    rows.push([
+      label,
+      "{share}%",
+      if asked == 0 { "-" } else { percent((1000 * combined(played).sum()).floor_div(asked)) },
+      percent(highest(combined(played))),
+      percent(highest(model_report.errors(wanted, played))),
+    ])
+  }
+
+  "\n" + model_report.table_text(rows)
 }

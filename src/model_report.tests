@@ -39,14 +39,14 @@ fn old_points(sketch: Sketch) -> List<Point> {
 }
 
 // Each color's error at 00:00, then each one's at 00:01, and so on.
-fn errors(wanted: Day, played: Day) -> List<Int> {
+pub fn errors(wanted: Day, played: Day) -> List<Int> {
   List.filled_by(1440 * wanted.size, at => {
     (minute, color) = (at / wanted.size, at % wanted.size)
     (wanted[color][minute] - played[color][minute]).abs()
   })
 }
 
-fn percent(tenths: Int) -> Text { "{tenths_text(tenths)}%" }
+pub fn percent(tenths: Int) -> Text { "{tenths_text(tenths)}%" }
 
 // One packer's column of the summary, as each row's label and cell.
 fn column(sketch: Sketch, played: Day) -> List<(Text, Text)> {
@@ -105,7 +105,7 @@ pub fn warning(stretch: [Int], allowed: [Int], played: [Int]) -> Text? {
   "peaks at {percent(got)}, not {percent(owed)}, {when}. It needs more points."
 }
 
-fn table_text(rows: [List<Text>]) -> Text {
+pub fn table_text(rows: [List<Text>]) -> Text {
   widths = List.filled_by(rows[0].size, at => highest(rows.map(row => Int(row[at].size))))
   var text = ""
   for row in rows {

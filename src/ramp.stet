@@ -55,6 +55,13 @@ fn scaled_points(points: [Point], share: Share, night: NightLight) -> List<Point
   })
 }
 
+// What a week is measured against.
+pub fn scaled_day(full: Day, share: Share, night: NightLight) -> Day {
+  List.filled_by(full.size, color => List.filled_by(day_minutes, minute => {
+    scaled_level(full[color][minute], share, night.by_color[color][minute])
+  }))
+}
+
 pub data Week { share: Share, playback: Playback }
 
 // Plays a week back at each share, and fails unless they all pass the full schedule's checks.

@@ -3,9 +3,10 @@
 import csv
 import unicode
 import ./audit { Miss, Stretch }
-import ./day { Curve, clock_text, day_minutes, percent_text }
+import ./day { Curve, Day, clock_text, day_minutes, percent_text }
 import ./design { Design }
 import ./packer { Playback }
+import ./ramp { NightLight, Week }
 import ./schedule { Point }
 import ./target
 
@@ -34,7 +35,13 @@ spec fn compares(rows: [List<Text>], names: [Text], older: Miss, newer: Miss) ->
     and has_cell(rows[0], "", 2, "new packer")
 }
 
-pub fn summary(design: Design, points: [Point], older: Playback, newer: Playback) -> Text {
+pub fn summary(
+  design: Design,
+  points: [Point],
+  older: Playback,
+  newer: Playback,
+  weeks: [Week],
+) -> Text {
   claim any unicode.format_table(rows, _) returned table {
     result.contains(table) and compares(rows, design.names, older.audit.worst, newer.audit.worst)
   }
@@ -42,7 +49,8 @@ pub fn summary(design: Design, points: [Point], older: Playback, newer: Playback
   used = "{points.size} of {design.points.with_noun("point", "points")}"
   above =
     "The schedule uses {used}, in {newer.image.size} bytes.\n\n{points_table(design, points)}\n"
-  below = warnings(design, newer).map(warning => "\n{warning}\n").join("")
+  var below = warnings(design, newer).map(warning => "\n{warning}\n").join("")
+  if not weeks.is_empty() { below.add("\n{weeks_table(design, newer, weeks)}") }
   compared = table_of(comparison(design, older, newer))
   text = above + compared + below
   prove appears_at(text.bytes, compared.bytes, above.size)
@@ -143,6 +151,27 @@ fn shortfall(lit: Stretch, dimmed: Curve, played: Curve) -> Text {
 
   "peaks at {percent(highest)}, not {percent(lit.highest_in(dimmed))}, {when}. It needs more points."
 }
+
+fn weeks_table(design: Design, full: Playback, weeks: [Week]) -> Text {
+  dimmed = target.dimmed_day(design.curves, design.limit)
+  night = NightLight.of(design.curves)
+  var rows: List<List<Text>> = [["week", "share", "daily light", "highest", "worst error"]]
+  for index, week in weeks {
+    rows.push(["{index + 1}"] + figures(week.playback, week.share, dimmed, night))
+  }
+
+  rows.push(["full"] + figures(full, ramp.full_share, dimmed, night))
+  table_of(rows)
+}
+
+fn figures(playback: Playback, share: ramp.Share, dimmed: Day, night: NightLight) -> List<Text> {
+  asked = total_light(dimmed)
+  daily = if asked == 0 { "-" } else { percent(total_light(playback.played) * 1000 / asked) }
+  worst = audit.worst_miss(ramp.scaled_day(dimmed, share, night), playback.played)
+  ["{share}%", daily, percent(playback.audit.peak), percent(worst.error)]
+}
+
+fn total_light(curves: Day) -> Int { curves.sum(curve => curve.sum()) }
 
 fn is_over_limit(design: Design) -> Bool { audit.peak(design.curves) > design.limit }
 

@@ -3,7 +3,7 @@ import ./model { Sketch }
 import ./model_report
 
 fn summary_of(wanted: Design, points: [Point]) -> Text {
-  summary(wanted, points, packer.older(wanted), packer.checked(wanted, points))
+  summary(wanted, points, packer.older(wanted), packer.checked(wanted, points), [])
 }
 
 // The search seldom plays a color far too low, so these schedules are drawn and not searched for.
