@@ -78,7 +78,7 @@ claim before io.write_stdout(printed) {
   any report.summary(wanted, _, older, newer, _) returned text {
     printed == text.bytes and are_compared(wanted, older, newer)
   }
-    or any report.minutes(wanted, older, newer) returned text {
+    or any report.minutes(wanted, older, newer, _) returned text {
       printed == text.bytes and are_compared(wanted, older, newer)
     }
 }
@@ -208,7 +208,7 @@ fn run(options: Options) {
 
   save_schedules(options, newer.image, weeks)
   text = if options.minutes {
-    report.minutes(wanted, older, newer)
+    report.minutes(wanted, older, newer, weeks)
   } else {
     report.summary(wanted, points, older, newer, weeks)
   }

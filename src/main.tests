@@ -797,6 +797,16 @@ test "a dark design has no daily light" with scenarios {
   expect_ramp_report(text, expected, acclimate: 99, weeks: 1)
 }
 
+test "--minutes ends each row with the weeks" with scenarios {
+  with_tool(() => {
+    printed = run_command("triangle out --acclimate 50 --weeks 2 --minutes").stdout
+    lines = printed.lines()
+    expect lines.size == 1441
+    expect lines[0].ends_with(",combined new,combined week 1,combined week 2")
+    expect lines[721] == "12:00,90.0,28.2,90.0,90.0,28.2,90.0,45.0,67.5"
+  })
+}
+
 // The longest ramps are drawn in ramp.tests, and run by test/ramp.sh.
 type FewWeeks = Int where 1 <= it <= 5
 
@@ -804,12 +814,14 @@ test "any ramp's files and report are the model's" (
   sketch: Sketch,
   acclimate: model_ramp.Percent,
   weeks: FewWeeks,
+  by_minute: Bool,
 ) with scenarios {
   set_time_limit(120s)
   plan = model_ramp.Ramp { acclimate, weeks }
   with_tool(() => {
     write_file("design", sketch.text())
-    ran = run_command("design out --acclimate {acclimate} --weeks {weeks}")
+    command = "design out --acclimate {acclimate} --weeks {weeks}"
+    ran = run_command(if by_minute { "{command} --minutes" } else { command })
     expect ran.exit_code == 0 and ran.stderr == ""
 
     full = saved_at("out")
@@ -819,8 +831,12 @@ test "any ramp's files and report are the model's" (
         == model_ramp.scaled(sketch, model_report.points_in(full), plan.share(index + 1))
     }
 
-    expect ran.stdout
-      == model_report.summary(sketch, full) + model_ramp.table_text(sketch, plan, images + [full])
+    if by_minute {
+      expect ran.stdout == model_report.minutes(sketch, full, images)
+    } else {
+      expect ran.stdout
+        == model_report.summary(sketch, full) + model_ramp.table_text(sketch, plan, images + [full])
+    }
   })
 }
 

@@ -152,8 +152,8 @@ pub fn summary(sketch: Sketch, image: [u8]) -> Text {
   text
 }
 
-// The same, with --minutes.
-pub fn minutes(sketch: Sketch, image: [u8]) -> Text {
+// The same, with --minutes, and with any images that were saved for weeks.
+pub fn minutes(sketch: Sketch, image: [u8], weeks: [List<u8>] = []) -> Text {
   days = [sketch.curves(), play(old_points(sketch)), play(points_in(image))]
   kinds = ["wanted", "old", "new"]
   var columns = List<(Text, List<Int>)>()
@@ -162,6 +162,9 @@ pub fn minutes(sketch: Sketch, image: [u8]) -> Text {
   }
 
   for at, kind in kinds { columns.push(("combined {kind}", combined(days[at]))) }
+  for at, week in weeks {
+    columns.push(("combined week {at + 1}", combined(play(points_in(week)))))
+  }
 
   var text = "time"
   for (heading, _) in columns {

@@ -57,11 +57,12 @@ pub fn summary(
   text
 }
 
-// A CSV with a row for each minute: what was asked for, and what each packer's schedule plays.
-pub fn minutes(design: Design, older: Playback, newer: Playback) -> Text {
+// A CSV with a row for each minute: what was asked for, and what each schedule plays.
+pub fn minutes(design: Design, older: Playback, newer: Playback, weeks: [Week]) -> Text {
   var header: List<Text> = ["time"]
   for name in design.names { header.append(["wanted {name}", "old {name}", "new {name}"]) }
   header.append(["combined wanted", "combined old", "combined new"])
+  for number in 1..=weeks.size { header.push("combined week {number}") }
 
   var writer = csv.Writer.for_programs(',', :lf)
   writer.write_row(header)
@@ -74,6 +75,10 @@ pub fn minutes(design: Design, older: Playback, newer: Playback) -> Text {
 
     for curves in days {
       writer.write_cell(percent_text(audit.combined(curves, minute)))
+    }
+
+    for week in weeks {
+      writer.write_cell(percent_text(audit.combined(week.playback.played, minute)))
     }
 
     writer.end_row()
