@@ -90,8 +90,8 @@ data Options {
   design: cli.File,  // the colors' curves, the number of points and the limit
   schedule: cli.File,  // where to write the schedule for the controller
   minutes: Bool,  // print every minute of both playbacks as CSV, in place of the summary
-  acclimate: ramp.FirstShare?,  // start new corals at this share of the light, from 10 to 99
-  weeks: ramp.WeekCount?,  // raise it over 1 to 52 weeks, in SCHEDULE.week1 and so on
+  acclimate: ramp.FirstShare?,  // start new corals at this share of the light
+  weeks: ramp.WeekCount?,  // raise it over this many weeks, in SCHEDULE.week1 and so on
 } where (acclimate is none) == (weeks is none), "--acclimate and --weeks have to be given together"
 
 Options is cli.Cli {

@@ -25,3 +25,12 @@ awk '
   /^highest combined brightness/ { passed += $NF + 0 <= 20000 }
   /^worst error, apart from dimming/ { passed += $NF + 0 <= 0.9 }
   END { exit passed != 3 }' out || { tail -10 out; exit 1; }
+
+# The longest ramp leaves that schedule and its summary as they were.
+"$PROGRAM" design ramp --acclimate 10 --weeks 52 > ramp-out
+cmp ramp schedule
+head -n "$(wc -l < out)" ramp-out | cmp - out
+test "$(wc -c < ramp.week52)" -eq "$(wc -c < schedule)"
+tail -n 53 ramp-out | awk '
+  { rising += $4 + 0 > highest; highest = $4 + 0 }
+  END { exit rising != 53 || highest > 20000 }' || { tail -n 54 ramp-out; exit 1; }
