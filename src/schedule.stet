@@ -301,3 +301,68 @@ pub proof fn joins_at_midnight(points: [Point], played: Day, color: Size) {
   prove played[color][1439] == faded(last, first, color, 1439 - last.minute)
   prove played[color][0] == faded(last, first, color, 1440 - last.minute)
 }
+
+// Whether these have the same times and colors, and the first has no level above the second's.
+pub spec fn is_dimmer_copy(dimmer: [Point], points: [Point]) -> Bool {
+  dimmer.size == points.size and every index, point in points {
+    dimmer[index].minute == point.minute
+      and dimmer[index].levels.size == point.levels.size
+      and every color, level in point.levels { dimmer[index].levels[color] <= level }
+  }
+}
+
+pub spec fn is_never_brighter(dimmer: Day, played: Day) -> Bool {
+  dimmer.size == played.size and every color in 0..played.size {
+    every minute in 0..day_minutes { dimmer[color][minute] <= played[color][minute] }
+  }
+}
+
+// Which of the fades up to points[end] a minute is in, if it's between the first point and that
+// one.
+spec fn fade_before(points: [Point], end: Int, minute: Int) -> Int {
+  require 0 < end < points.size, points[0].minute <= minute < points[end].minute
+  claim 0 <= result < end and points[result].minute <= minute < points[result + 1].minute
+
+  if points[end - 1].minute <= minute { end - 1 } else { fade_before(points, end - 1, minute) }
+}
+
+proof fn lower_fade(
+  color: Int,
+  elapsed: Int,
+  low_from: Point,
+  low_to: Point,
+  from: Point,
+  to: Point,
+) {
+  require low_from.minute == from.minute, low_to.minute == to.minute
+  require level_of(low_from, color) <= level_of(from, color)
+  require level_of(low_to, color) <= level_of(to, color)
+  require 0 <= elapsed <= span_between(from.minute, to.minute)
+  claim faded(low_from, low_to, color, elapsed) <= faded(from, to, color, elapsed)
+}
+
+// On the same times, lower points play no higher in any minute, since every minute is in some fade.
+pub proof fn dimmer_plays_dimmer(dimmer: [Point], dim_day: Day, points: [Point], played: Day) {
+  require points.size > 0, points[0].minute <= points[points.size - 1].minute
+  require every point in points { point.levels.size == played.size }
+  require is_dimmer_copy(dimmer, points), dim_day.size == played.size
+  require is_played_by(dimmer, dim_day), is_played_by(points, played)
+  claim is_never_brighter(dim_day, played)
+
+  prove every color in 0..played.size {
+    every minute in 0..day_minutes { dim_day[color][minute] <= played[color][minute] }
+  } by {
+    spec last = points.size - 1
+    spec index = if points[0].minute <= minute < points[last].minute {
+      fade_before(points, last, minute)
+    } else {
+      last
+    }
+
+    spec next = next_index(index, points.size)
+    spec elapsed = after(minute, -points[index].minute)
+    prove played[color][minute] == faded(points[index], points[next], color, elapsed)
+    prove dim_day[color][minute] == faded(dimmer[index], dimmer[next], color, elapsed)
+    lower_fade(color, elapsed, dimmer[index], dimmer[next], points[index], points[next])
+  }
+}
