@@ -11,6 +11,7 @@ import ./image
 import ./packer
 import ./ramp
 import ./report
+import ./schedule
 
 // Whether this is the design in the file that the DESIGN argument names.
 spec fn is_keepers_design(wanted: design.Design) -> Bool {
@@ -30,10 +31,67 @@ claim before io.save(_, bytes) {
   }
 }
 
-// It's saved where the SCHEDULE argument says, and in a way that survives a power cut.
-claim before io.save(path, _, durable) {
-  durable
-    and any cli.read<Options>(_, _, _, _, _) returned options { path == options.schedule.path() }
+// Whether this is the playback of the points that were chosen for the design.
+spec fn is_full(wanted: design.Design, full: packer.Playback) -> Bool {
+  any packer.choose_points(_) returned chosen {
+    any packer.checked(packed, points) returned playback {
+      packed == wanted and points == chosen and identical(playback, full)
+    }
+  }
+}
+
+// Whether these are the weeks that the options ask for, made from the points that were chosen.
+spec fn is_ramp(options: Options, wanted: design.Design, weeks: [ramp.Week]) -> Bool {
+  any packer.choose_points(_) returned chosen {
+    any ramp.checked_weeks(packed, points, shares) returned made {
+      packed == wanted
+        and points == chosen
+        and shares == options.shares()
+        and identical(made[..], weeks)
+    }
+  }
+}
+
+// SCHEDULE gets the full schedule and each week's file gets that week's, in a way that survives a
+// power cut. Every schedule has passed its playback by then, and they only get brighter.
+claim before io.save(path, bytes, durable) {
+  durable and any cli.read<Options>(_, _, _, _, _) returned options {
+    any packer.checked(wanted, _) returned full {
+      any ramp.checked_weeks(_, _, _) returned weeks {
+        is_keepers_design(wanted)
+          and is_full(wanted, full)
+          and is_ramp(options, wanted, weeks)
+          and ramp.only_brightens(weeks)
+          and (every week in weeks {
+            schedule.is_never_brighter(week.playback.played, full.played)
+          })
+          and ((path == options.schedule.path() and bytes == full.image)
+            or any index, week in weeks {
+              path == options.week_path(index + 1) and bytes == week.playback.image
+            })
+      }
+    }
+  }
+}
+
+// There's one save for SCHEDULE, and one for each week.
+claim before io.save(_, _) {
+  any cli.read<Options>(_, _, _, _, _) returned options {
+    io.save.calls.size <= (options.weeks else 0)
+  }
+}
+
+spec fn has_passed_checks(path: Path) -> Bool {
+  any check_file(_, checked, _) returned _ { checked == path }
+}
+
+// If any file is refused, none is written.
+claim before io.save(_, _) {
+  check_files returned _ and any cli.read<Options>(_, _, _, _, _) returned options {
+    has_passed_checks(options.schedule.path()) and every number in 1..=(options.weeks else 0) {
+      has_passed_checks(options.week_path(number))
+    }
+  }
 }
 
 // Nothing is saved over the design.
@@ -42,44 +100,41 @@ claim before io.save(path, _) {
 }
 
 // An ordinary file is only replaced if, when it was read, it was empty or began with "RL".
-claim before io.save(path, _) {
-  any io.stat(examined) returned found {
-    examined == path
-      and if found is some(stat) and stat.kind is :file {
-        every contents: List<u8> {
-          if io.holds(path.display(), contents) {
-            contents.size == 0 or (contents.size >= 2 and contents[0] == 'R' and contents[1] == 'L')
-          }
-        }
-      }
-  }
-}
+claim before io.save(path, _) { may_replace(path) returned true }
 
 claim never uses files except [io.read_text, io.is_same_file, may_replace, is_same_place, io.save]
 
-// Whether these are the two packers' playbacks of the keeper's design, and the new one was saved.
+spec fn was_saved(path: Path, playback: packer.Playback) -> Bool {
+  any io.save(saved_path, bytes) returned _ { saved_path == path and bytes == playback.image }
+}
+
+// Whether these are the two packers' playbacks of the keeper's design and the weeks', and all but
+// the older one were saved.
 spec fn are_compared(
   wanted: design.Design,
   older: packer.Playback,
   newer: packer.Playback,
+  weeks: [ramp.Week],
 ) -> Bool {
   is_keepers_design(wanted)
     and any packer.older(packed) returned playback {
       packed == wanted and identical(playback, older)
     }
-    and any packer.checked(packed, _) returned playback {
-      packed == wanted and identical(playback, newer)
+    and is_full(wanted, newer)
+    and any cli.read<Options>(_, _, _, _, _) returned options {
+      is_ramp(options, wanted, weeks)
+        and was_saved(options.schedule.path(), newer)
+        and every index, week in weeks { was_saved(options.week_path(index + 1), week.playback) }
     }
-    and any io.save(_, bytes) returned _ { bytes == newer.image }
 }
 
-// All that's ever printed, apart from the help, is a report on those two playbacks.
+// All that's ever printed, apart from the help, is a report on those playbacks.
 claim before io.write_stdout(printed) {
-  any report.summary(wanted, _, older, newer, _) returned text {
-    printed == text.bytes and are_compared(wanted, older, newer)
+  any report.summary(wanted, _, older, newer, weeks) returned text {
+    printed == text.bytes and are_compared(wanted, older, newer, weeks)
   }
-    or any report.minutes(wanted, older, newer, _) returned text {
-      printed == text.bytes and are_compared(wanted, older, newer)
+    or any report.minutes(wanted, older, newer, weeks) returned text {
+      printed == text.bytes and are_compared(wanted, older, newer, weeks)
     }
 }
 
@@ -135,6 +190,21 @@ fn read_design(options: Options) -> design.Design {
 fn may_replace(path: Path) -> Bool {
   claim never uses files except [io.stat, io.open, io.File.read_at]
 
+  // An ordinary file only passes if, when it was read, it was empty or began with "RL".
+  claim if succeeds and result {
+    any io.stat(examined) returned found {
+      examined == path
+        and if found is some(stat) and stat.kind is :file {
+          every contents: List<u8> {
+            if io.holds(path.display(), contents) {
+              contents.size == 0
+                or (contents.size >= 2 and contents[0] == 'R' and contents[1] == 'L')
+            }
+          }
+        }
+    }
+  }
+
   stat = io.stat(path) else return true
   if stat.kind is not :file { return true }
 
@@ -165,7 +235,15 @@ fn check_files(options: Options, week_count: Size) {
     options.schedule.path(),
     "the SCHEDULE file isn't a schedule, so it wasn't replaced",
   )
-  for number in 1..=week_count {
+  for index in 0..week_count {
+    invariant every done in 0..index {
+      path = options.week_path(done + 1)
+      has_passed_checks(path)
+        and io.is_same_file(options.design.path(), path) returned false
+        and may_replace(path) returned true
+    }
+
+    number = index + 1
     refusal = "the file for week {number} isn't a schedule, so nothing was written"
     check_file(options, options.week_path(number), refusal)
   }
@@ -187,7 +265,15 @@ fn check_files(options: Options, week_count: Size) {
 fn save_schedules(options: Options, full: [u8], weeks: [ramp.Week]) {
   {
     check_files(options, weeks.size)
-    for index, week in weeks { io.save(options.week_path(index + 1), week.playback.image) }
+    for index, week in weeks {
+      invariant io.save.calls.size == index
+      invariant every done in 0..index {
+        was_saved(options.week_path(done + 1), weeks[done].playback)
+      }
+
+      io.save(options.week_path(index + 1), week.playback.image)
+    }
+
     io.save(options.schedule.path(), full)
   } catch io.Error(e) {
     fail Failure { status: :write_failed, message: "{e}" }
@@ -220,8 +306,10 @@ fn run(options: Options) {
 }
 
 fn main() -> u8 {
-  // A run has one command line, one design and one schedule, so the rules above mean the same ones.
-  claim cli.read.calls.size <= 1 and io.read_text.calls.size <= 1 and io.save.calls.size <= 1
+  // A run has one command line, one design and one search, so the rules above mean the same ones.
+  claim cli.read.calls.size <= 1
+    and io.read_text.calls.size <= 1
+    and packer.choose_points.calls.size <= 1
 
   // A run that was given a design only reports success if it saved and printed.
   claim if result == 0 {
