@@ -361,8 +361,6 @@ pub proof fn dimmer_plays_dimmer(dimmer: [Point], dim_day: Day, points: [Point],
 
     spec next = next_index(index, points.size)
     spec elapsed = after(minute, -points[index].minute)
-    prove played[color][minute] == faded(points[index], points[next], color, elapsed)
-    prove dim_day[color][minute] == faded(dimmer[index], dimmer[next], color, elapsed)
     lower_fade(color, elapsed, dimmer[index], dimmer[next], points[index], points[next])
   }
 }
