@@ -68,21 +68,22 @@ Rules 7, 8, 10 and 11, and the promise about steady colors, concern the full sch
 - A schedule has fewer points than are allowed if no more would help the search.
 - The same design always gives the same schedule.
 - A mistake in the design, and SCHEDULE being DESIGN, are reported before a SCHEDULE file that isn't a
-  schedule. That file is looked at just before the save, and isn't locked in between.
-- The schedule is saved before the report is printed, so it stays if printing fails.
+  schedule. That file is looked at just before the saves, and isn't locked in between.
+- The schedules are saved before the report is printed, so they stay if printing fails.
 - Only the new packer's schedules are saved.
-- `--acclimate` and `--weeks` go together. Week K's share is ACCLIMATE + (100 − ACCLIMATE) × (K − 1) /
-  WEEKS, rounded down to a whole percent. SCHEDULE gets the same bytes as without them.
+- Week K's share is ACCLIMATE + (100 − ACCLIMATE) × (K − 1) / WEEKS, rounded down to a whole percent.
 - A week has the full schedule's times. Each level is the full schedule's times the share, rounded down
   to a tenth of a percent, but a lit level never falls below 0.1%.
 - Night light keeps the full schedule's levels in every week. It's a stretch of one color's light that,
   as written, is at its peak in some minute when no color is above 10%. A color that's never dark is one
   stretch.
 - A week's worst error is measured from the dimmed design, with each minute's levels scaled as a
-  point's are. Its daily light is a percentage of the dimmed design's, rounded down.
+  point's are. Its daily light is rounded down to a tenth of a percent.
 - Nothing is written until every schedule has passed its playback, and every file its checks: SCHEDULE
   first, and then the weeks in order. The weeks are written in order, and SCHEDULE last. A failed write
   stops the run with no report, and each file is whole, old or new.
 - A week's file may be a link, as SCHEDULE may. If links make two of a run's files the same one, the run
   is refused with exit 2, after the other checks, since a brighter schedule would replace a dimmer one.
+- A folder or a read-only file passes the checks, and then fails its write, after any earlier weeks.
+- Two runs at once for one SCHEDULE don't take turns. Each file is whole, but may be from either run.
 - Files of later weeks, from an earlier run, are left alone.

@@ -33,8 +33,35 @@ If SCHEDULE is an ordinary file, or a link to one, it's only replaced if it's em
 `RL`, as a schedule does. Otherwise it's left as it is, and no report is printed.
 
 It exits with 1 for a mistake in the design; 2 for wrong arguments, a design that can't be read or a
-SCHEDULE file that isn't a schedule; 3 if it can't read that file or can't write; and 4 if the schedule
-fails its playback, which would be a bug.
+SCHEDULE or week's file that's refused; 3 if it can't read such a file or can't write; and 4 if a
+schedule fails its playback, which would be a bug.
+
+## New corals
+
+To raise the light over some weeks, give the first week's share, from 10 to 99, and the number of
+weeks, from 1 to 52. Both are whole numbers, and neither option works without the other.
+
+    tmp/main examples/reef.txt tmp/reef.bin --acclimate 50 --weeks 4
+
+That writes tmp/reef.bin.week1 to tmp/reef.bin.week4. Load each in its week, and then tmp/reef.bin,
+which is the same as without these options. The summary ends with:
+
+    week  share  daily light  highest  worst error
+    1       50%        49.9%   112.3%         1.9%
+    2       62%        61.9%   139.1%         2.4%
+    3       75%        74.9%   168.5%         2.9%
+    4       87%        86.9%   195.4%         3.4%
+    full   100%       100.0%   224.8%         3.9%
+
+Each week has the full schedule's times, and its levels at that week's share. Night light, such as a
+moon or a steady glow, isn't dimmed. NOTES.md has the exact rules. `daily light` is all the light that's
+played, as a percentage of the dimmed design's, or `-` if that's all dark. `highest` is the highest
+combined brightness, and `worst error` is measured from the dimmed design at that week's share. The
+warnings are about the full schedule alone. With `--minutes`, each row ends with a column for each week,
+headed `combined week 1` and so on.
+
+Each week's file gets the checks that SCHEDULE gets, and if any is refused, none is written. If a write
+fails, the weeks before it are new and the other files are old, so run it again before you load any.
 
 ## A design
 
@@ -76,13 +103,21 @@ and about 30 times for the thousands in slow/storm.sh, which takes two minutes.
 
 **Proved**
 - The only thing that's ever saved is a schedule that passed the checks below, against the design
-  that was parsed from the text of your DESIGN file. It's saved to SCHEDULE, and only after the system
-  has said that that file isn't the design. A run that accepts its arguments and exits with 0 has
-  saved it and printed a report. That wrong arguments exit with 2 is only tested.
+  that was parsed from the text of your DESIGN file. The full schedule is saved to SCHEDULE and each
+  week's to that week's file, and only after the system has said that that file isn't the design. A run
+  that accepts its arguments and exits with 0 has saved them all and printed a report. That wrong
+  arguments exit with 2, and how the weeks' files are named, are only tested.
+- Nothing is saved until every schedule has passed its playback, and every file has passed its checks.
+  That those checks catch two files that a link makes one is only tested.
+- As the C reader plays the bytes that are saved, no color is ever dimmer in a later week than in the
+  same minute of an earlier one, and no week is ever brighter than the full schedule.
+- Each week has the full schedule's times. Its levels are the full schedule's at its share, rounded down
+  but still lit, or unchanged where night light was found. Finding night light is only tested.
 - An ordinary file is only replaced if it was empty or began with `RL` when it was read. That such a
   file is replaced, and the message and exit code for any other, are only tested.
-- The report is given two playbacks by the C reader: one of the bytes that were saved, and one of what
-  the C packer made of that same design, with its points and its limit.
+- The report is given two playbacks by the C reader: one of the bytes that were saved to SCHEDULE, and
+  one of what the C packer made of that same design, with its points and its limit. It's also given the
+  reader's playback of each week's saved bytes. Working out the weeks' figures is only tested.
 - The worst error in each packer's column of the summary is the largest in any color and minute of its
   playback, and it happens in the color and minute that are named. The proof goes as far as the
   table's cells, and that the table is printed. A library lays the cells out.
@@ -96,14 +131,16 @@ and about 30 times for the thousands in slow/storm.sh, which takes two minutes.
 - A schedule that passed the checks below has no jump at midnight. No color moves by more than a
   minute's share of the fade from the last point to the first.
 
-**Checked on every run,** by playing the very bytes that will be saved through the C reader: the
-reader accepts them, there aren't too many points, darkness is dark, no minute is over the limit, and
-every minute, midnight included, is the fade that was planned. That a schedule passes is only tested.
+**Checked on every run,** for the full schedule and each week, by playing the very bytes that will be
+saved through the C reader: the reader accepts them, there aren't too many points, darkness is dark, no
+minute is over the limit, and every minute, midnight included, is the fade that was planned. That a
+schedule passes is only tested.
 
 **Only tested**
 - The C code, a design's exact curves, the rest of the summary with its warnings, and the CSV. For
   drawn designs, the curves and every byte of both reports are compared with a plain model's.
-- That a crash leaves the old schedule or the new one.
+- That a crash leaves each file whole, old or new, and that the weeks are written in order, before
+  SCHEDULE.
 - That a day which fits is played exactly, and that a moon gets its three points.
 - That a flash doesn't cost the rest of the day.
 - That light which doesn't fit doesn't put out the rest, and that no point is spent on nothing.
@@ -121,6 +158,8 @@ every minute, midnight included, is the fade that was planned. That a schedule p
   src/steady.stet puts steady colors at their levels, and src/flash.stet drops the flashes that cost
   too much.
 - src/packer.stet checks the result through the reader, with src/audit.stet, and src/report.stet
-  words it.
-- The three src/model*.tests files are the plain model and the plain packer. They call none of the
+  words it. src/ramp.stet makes the weeks, and has each checked in the same way.
+- package.stet lets the program edit any file, since no narrower limit covers names beside SCHEDULE in
+  any folder. Only src/main.stet may use files, and its claims say which it saves.
+- The four src/model*.tests files are the plain model and the plain packer. They call none of the
   program's code.
