@@ -109,17 +109,94 @@ pub spec fn only_brightens(weeks: [Week]) -> Bool {
   }
 }
 
+// Whether a day is what the full schedule's points play, once they're scaled to this share.
+spec fn plays_share(
+  played: Day,
+  share: Int,
+  scaled: [Point],
+  points: [Point],
+  night: NightLight,
+) -> Bool {
+  opaque
+
+  points.size > 0
+    and points[0].minute <= points[points.size - 1].minute
+    and is_scaled(scaled, points, share, night)
+    and (every point in scaled { point.levels.size == played.size })
+    and schedule.is_played_by(scaled, played)
+}
+
 proof fn smaller_share_is_dimmer(
   points: [Point],
   night: NightLight,
-  earlier: [Point],
   smaller: Share,
-  later: [Point],
+  dim_points: [Point],
+  dim_day: Day,
   larger: Share,
+  bright_points: [Point],
+  bright_day: Day,
 ) {
-  require is_scaled(earlier, points, smaller, night), is_scaled(later, points, larger, night)
+  require plays_share(dim_day, smaller, dim_points, points, night)
+  require plays_share(bright_day, larger, bright_points, points, night)
   require smaller <= larger
-  claim schedule.is_dimmer_copy(earlier, later) and schedule.is_dimmer_copy(later, points)
+  claim schedule.is_never_brighter(dim_day, bright_day)
+
+  prove schedule.is_dimmer_copy(dim_points, bright_points)
+
+  schedule.dimmer_plays_dimmer(dim_points, dim_day, bright_points, bright_day)
+}
+
+// The weeks are in the order of their shares, and the full schedule is the one at 100%.
+proof fn weeks_are_in_order(
+  points: [Point],
+  night: NightLight,
+  scaled: [List<Point>],
+  weeks: [Week],
+) {
+  require scaled.size == weeks.size
+  require every index, week in weeks {
+    plays_share(week.playback.played, week.share, scaled[index], points, night)
+  }
+
+  claim every later, brighter in weeks {
+    every earlier, dimmer in weeks {
+      if dimmer.share <= brighter.share {
+        schedule.is_never_brighter(dimmer.playback.played, brighter.playback.played)
+      }
+    }
+  } by {
+    smaller_share_is_dimmer(
+      points,
+      night,
+      dimmer.share,
+      scaled[earlier],
+      dimmer.playback.played,
+      brighter.share,
+      scaled[later],
+      brighter.playback.played,
+    )
+  }
+
+  claim every full: Day {
+    every index, week in weeks {
+      if (every point in points { point.levels.size == full.size })
+          and schedule.is_played_by(points, full) {
+        schedule.is_never_brighter(week.playback.played, full)
+      }
+    }
+  } by {
+    prove plays_share(full, 100, points, points, night)
+    smaller_share_is_dimmer(
+      points,
+      night,
+      week.share,
+      scaled[index],
+      week.playback.played,
+      100,
+      points,
+      full,
+    )
+  }
 }
 
 // Plays a week back at each share, and fails unless they all pass the full schedule's checks.
@@ -151,60 +228,15 @@ pub fn checked_weeks(design: Design, points: [Point], shares: [Share]) -> List<W
   var weeks = List<Week>()
   for index, share in shares {
     invariant weeks.size == index
-    invariant if index > 0 {
-      points.size > 0 and points[0].minute <= points[points.size - 1].minute
-    }
-
     invariant every done, week in weeks {
       week.share == shares[done]
         and has_passed(design, scaled[done], week.playback)
-        and week.playback.played.size == design.curves.size
-        and schedule.is_played_by(scaled[done], week.playback.played)
+        and plays_share(week.playback.played, week.share, scaled[done], points, night)
     }
 
     weeks.push(Week { share, playback: packer.checked(design, scaled[index]) })
   }
 
-  prove every later in 0..weeks.size {
-    every earlier in 0..later {
-      if shares[earlier] <= shares[later] {
-        schedule.is_never_brighter(weeks[earlier].playback.played, weeks[later].playback.played)
-      }
-    }
-  } by {
-    smaller_share_is_dimmer(
-      points,
-      night,
-      scaled[earlier],
-      shares[earlier],
-      scaled[later],
-      shares[later],
-    )
-    schedule.dimmer_plays_dimmer(
-      scaled[earlier],
-      weeks[earlier].playback.played,
-      scaled[later],
-      weeks[later].playback.played,
-    )
-  }
-
-  prove every full: Day {
-    every index, week in weeks {
-      if full.size == design.curves.size and schedule.is_played_by(points, full) {
-        schedule.is_never_brighter(week.playback.played, full)
-      }
-    }
-  } by {
-    smaller_share_is_dimmer(
-      points,
-      night,
-      scaled[index],
-      shares[index],
-      scaled[index],
-      shares[index],
-    )
-    schedule.dimmer_plays_dimmer(scaled[index], week.playback.played, points, full)
-  }
-
+  proof weeks_are_in_order(points, night, scaled, weeks)
   weeks
 }
