@@ -979,3 +979,8 @@ test "two ramps at once leave each file whole, from one or the other" with scena
     }
   })
 }
+
+test "a ramp and a plain run at once act as if one ran after the other" with scenarios {
+  set_time_limit(120s)
+  with_tool(() => check_concurrent("triangle out --acclimate 50 --weeks 2", "steady out"))
+}
