@@ -141,8 +141,6 @@ proof fn smaller_share_is_dimmer(
   require smaller <= larger
   claim schedule.is_never_brighter(dim_day, bright_day)
 
-  prove schedule.is_dimmer_copy(dim_points, bright_points)
-
   schedule.dimmer_plays_dimmer(dim_points, dim_day, bright_points, bright_day)
 }
 
@@ -185,7 +183,6 @@ proof fn weeks_are_in_order(
       }
     }
   } by {
-    prove plays_share(full, 100, points, points, night)
     smaller_share_is_dimmer(
       points,
       night,
