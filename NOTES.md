@@ -1,7 +1,9 @@
 # Notes
 
 ## Open questions
-None.
+- What should a floor do to a level that's below it even in the full schedule, such as a red of 3% with
+  `--floor 5`? Raising it to 5% would make the weeks brighter than the full schedule, against rule 12,
+  and could break rules 1 and 2. So it's raised only to its full level, 3%, where it may still flicker.
 
 ## Rules that must always hold
 1. When I ask for a color to be dark, it's completely dark.
@@ -30,6 +32,7 @@ None.
 13. Every week keeps my darkness and my limit, joins at midnight and fits my controller, and its figures
     are those of playing back its file.
 14. If any file is refused, none is written.
+15. A floor never changes my full schedule, or the summary above the table of weeks.
 
 Rules 7, 8, 10 and 11, and the promise about steady colors, concern the full schedule alone.
 
@@ -73,12 +76,15 @@ Rules 7, 8, 10 and 11, and the promise about steady colors, concern the full sch
 - Only the new packer's schedules are saved.
 - Week K's share is ACCLIMATE + (100 − ACCLIMATE) × (K − 1) / WEEKS, rounded down to a whole percent.
 - A week has the full schedule's times. Each level is the full schedule's times the share, rounded down
-  to a tenth of a percent, but a lit level never falls below 0.1%.
-- Night light keeps the full schedule's levels in every week. It's a stretch of one color's light that,
-  as written, is at its peak in some minute when no color is above 10%. A color that's never dark is one
-  stretch.
+  to a tenth of a percent. If that's below the floor, it's raised to the floor or to the full schedule's
+  level, whichever is lower, so 0 stays 0. A fade to or from 0 passes through lower levels.
+- The floor is 0.1% unless `--floor` gives one. Even `--floor 0.1` needs `--acclimate` and `--weeks`.
+- Night light keeps the full schedule's levels in every week, even below the floor. It's a stretch of one
+  color's light that, as written, is at its peak in some minute when no color is above 10%. A color
+  that's never dark is one stretch.
 - A week's worst error is measured from the dimmed design, with each minute's levels scaled as a
-  point's are. Its daily light is rounded down to a tenth of a percent.
+  point's are at a floor of 0.1%, whatever `--floor` says. Its daily light is rounded down to a tenth of
+  a percent.
 - Nothing is written until every schedule has passed its playback, and every file its checks: SCHEDULE
   first, and then the weeks in order. The weeks are written in order, and SCHEDULE last. A failed write
   stops the run with no report, and each file is whole, old or new.
