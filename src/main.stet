@@ -43,7 +43,7 @@ spec fn is_full(wanted: design.Design, full: packer.Playback) -> Bool {
 // Whether these are the weeks that the options ask for, made from the points that were chosen.
 spec fn is_ramp(options: Options, wanted: design.Design, weeks: [ramp.Week]) -> Bool {
   any packer.choose_points(_) returned chosen {
-    any ramp.checked_weeks(packed, points, shares) returned made {
+    any ramp.checked_weeks(packed, points, shares, _) returned made {
       packed == wanted
         and points == chosen
         and shares == options.shares()
@@ -57,7 +57,7 @@ spec fn is_ramp(options: Options, wanted: design.Design, weeks: [ramp.Week]) -> 
 claim before io.save(path, bytes, durable) {
   durable and any cli.read<Options>(_, _, _, _, _) returned options {
     any packer.checked(wanted, _) returned full {
-      any ramp.checked_weeks(_, _, _) returned weeks {
+      any ramp.checked_weeks(_, _, _, _) returned weeks {
         is_keepers_design(wanted)
           and is_full(wanted, full)
           and is_ramp(options, wanted, weeks)
@@ -286,7 +286,7 @@ fn run(options: Options) {
   (older, newer, weeks) = (
     packer.older(wanted),
     packer.checked(wanted, points),
-    ramp.checked_weeks(wanted, points, options.shares()),
+    ramp.checked_weeks(wanted, points, options.shares(), ramp.lowest_floor),
   ) catch e {
     message = "the schedule failed its playback, so it wasn't written: {e.reason}"
     fail Failure { status: :failed_check, message }

@@ -5,6 +5,7 @@ import ./model_report { Point, combined, highest, percent, play, points_in, stre
 
 pub type Percent = Int where 10 <= it <= 99
 pub type Weeks = Int where 1 <= it <= 52
+pub type FloorTenths = Int where 1 <= it <= 200
 pub data Ramp { acclimate: Percent, weeks: Weeks }
 
 // The first week is number 1.
@@ -31,15 +32,17 @@ fn night_minutes(sketch: Sketch) -> List<Set<Int>> {
   })
 }
 
-pub fn scaled(sketch: Sketch, points: [Point], share: Int) -> List<Point> {
+pub fn scaled(sketch: Sketch, points: [Point], share: Int, floor: FloorTenths = 1) -> List<Point> {
   night = night_minutes(sketch)
   var week = copy points
   for edit point in week {
     for color in 0..night.size {
       if night[color].has(point.minute) { continue }
-      was_lit = point.levels[color] > 0
-      point.levels[color] = (point.levels[color] * share).floor_div(100)
-      if was_lit and point.levels[color] == 0 { point.levels[color] = 1 }
+      full = point.levels[color]
+      var level = (full * share).floor_div(100)
+      if full > 0 and level < floor { level = floor }
+      if level > full { level = full }  // No week is brighter than the full schedule.
+      point.levels[color] = level
     }
   }
 

@@ -13,6 +13,12 @@ pub type Share = Int where 10 <= it <= full_share
 pub type FirstShare = Int where 10 <= it < full_share
 pub type WeekCount = Int where 1 <= it <= 52
 
+// The percentage of full power below which a week doesn't dim a lit level.
+pub type Floor = Decimal(1) where 0.1 <= it <= 20
+
+// This one only keeps a lit level from going dark.
+pub const lowest_floor: Floor = 0.1
+
 // It's night while no color is above this level.
 const max_night_level = 100
 
@@ -54,12 +60,21 @@ pub fn NightLight.of(wanted: Day) -> NightLight {
   NightLight { by_color }
 }
 
-fn scaled_level(level: Level, share: Share, is_night_light: Bool) -> Level {
-  if is_night_light or level == 0 { level } else { max(level * share / full_share, 1) }
+// A level that's below the floor already is left as it is. Raising it would make the week brighter
+// than the full schedule, and could light a dark minute or pass the limit.
+fn scaled_level(level: Level, share: Share, floor: Floor, is_night_light: Bool) -> Level {
+  if is_night_light or level < floor.units { return level }
+  max(level * share / full_share, floor.units)
 }
 
-// Whether a week has the full schedule's times, and its levels at this share.
-spec fn is_scaled(week: [Point], points: [Point], share: Int, night: NightLight) -> Bool {
+// Whether a week has the full schedule's times, and its levels at this share and floor.
+spec fn is_scaled(
+  week: [Point],
+  points: [Point],
+  share: Int,
+  floor: Floor,
+  night: NightLight,
+) -> Bool {
   week.size == points.size and every index, point in points {
     week[index].minute == point.minute
       and week[index].levels.size == point.levels.size
@@ -67,27 +82,28 @@ spec fn is_scaled(week: [Point], points: [Point], share: Int, night: NightLight)
         is_night_light =
           night.by_color.get(color) is some(minutes) and minutes.get(point.minute) == true
         week[index].levels[color]
-          == if is_night_light { level } else { max(level * share / 100, min(level, 1)) }
+          == if is_night_light { level } else { max(level * share / 100, min(level, floor.units)) }
       }
   }
 }
 
-fn scaled_points(points: [Point], share: Share, night: NightLight) -> List<Point> {
-  claim is_scaled(result, points, share, night)
+fn scaled_points(points: [Point], share: Share, floor: Floor, night: NightLight) -> List<Point> {
+  claim is_scaled(result, points, share, floor, night)
 
   points.map(point => {
     levels = List.filled_by(point.levels.size, color => {
-      scaled_level(point.levels[color], share, night.by_color[color][point.minute])
+      scaled_level(point.levels[color], share, floor, night.by_color[color][point.minute])
     })
 
     Point { ..point, levels }
   })
 }
 
-// What a week is measured against.
+// What a week is measured against. It leaves out the week's floor, so the error shows what that
+// adds.
 pub fn scaled_day(full: Day, share: Share, night: NightLight) -> Day {
   List.filled_by(full.size, color => List.filled_by(day_minutes, minute => {
-    scaled_level(full[color][minute], share, night.by_color[color][minute])
+    scaled_level(full[color][minute], share, lowest_floor, night.by_color[color][minute])
   }))
 }
 
@@ -115,19 +131,21 @@ spec fn plays_share(
   share: Int,
   scaled: [Point],
   points: [Point],
+  floor: Floor,
   night: NightLight,
 ) -> Bool {
   opaque
 
   points.size > 0
     and points[0].minute <= points[points.size - 1].minute
-    and is_scaled(scaled, points, share, night)
+    and is_scaled(scaled, points, share, floor, night)
     and (every point in scaled { point.levels.size == played.size })
     and schedule.is_played_by(scaled, played)
 }
 
 proof fn smaller_share_is_dimmer(
   points: [Point],
+  floor: Floor,
   night: NightLight,
   smaller: Share,
   dim_points: [Point],
@@ -136,8 +154,8 @@ proof fn smaller_share_is_dimmer(
   bright_points: [Point],
   bright_day: Day,
 ) {
-  require plays_share(dim_day, smaller, dim_points, points, night)
-  require plays_share(bright_day, larger, bright_points, points, night)
+  require plays_share(dim_day, smaller, dim_points, points, floor, night)
+  require plays_share(bright_day, larger, bright_points, points, floor, night)
   require smaller <= larger
   claim schedule.is_never_brighter(dim_day, bright_day)
 
@@ -147,13 +165,14 @@ proof fn smaller_share_is_dimmer(
 // The weeks are in the order of their shares, and the full schedule is the one at 100%.
 proof fn weeks_are_in_order(
   points: [Point],
+  floor: Floor,
   night: NightLight,
   scaled: [List<Point>],
   weeks: [Week],
 ) {
   require scaled.size == weeks.size
   require every index, week in weeks {
-    plays_share(week.playback.played, week.share, scaled[index], points, night)
+    plays_share(week.playback.played, week.share, scaled[index], points, floor, night)
   }
 
   claim every later, brighter in weeks {
@@ -165,6 +184,7 @@ proof fn weeks_are_in_order(
   } by {
     smaller_share_is_dimmer(
       points,
+      floor,
       night,
       dimmer.share,
       scaled[earlier],
@@ -185,6 +205,7 @@ proof fn weeks_are_in_order(
   } by {
     smaller_share_is_dimmer(
       points,
+      floor,
       night,
       week.share,
       scaled[index],
@@ -197,15 +218,16 @@ proof fn weeks_are_in_order(
 }
 
 // Plays a week back at each share, and fails unless they all pass the full schedule's checks.
-pub fn checked_weeks(design: Design, points: [Point], shares: [Share]) -> List<Week> {
+pub fn checked_weeks(design: Design, points: [Point], shares: [Share], floor: Floor) -> List<Week> {
   require every point in points { point.levels.size == design.curves.size }
 
-  // Each week is the full schedule's points at its own share, and has passed the checks.
+  // Each week is the full schedule's points at its own share and the floor, and has passed the
+  // checks.
   claim if succeeds {
     result.size == shares.size and every index, week in result {
       week.share == shares[index] and any packer.checked(wanted, given) returned playback {
         wanted == design
-          and is_scaled(given, points, week.share, NightLight.of(design.curves))
+          and is_scaled(given, points, week.share, floor, NightLight.of(design.curves))
           and identical(playback, week.playback)
       }
     }
@@ -221,19 +243,19 @@ pub fn checked_weeks(design: Design, points: [Point], shares: [Share]) -> List<W
   }
 
   night = NightLight.of(design.curves)
-  scaled = shares.map(share => scaled_points(points, share, night))
+  scaled = shares.map(share => scaled_points(points, share, floor, night))
   var weeks = List<Week>()
   for index, share in shares {
     invariant weeks.size == index
     invariant every done, week in weeks {
       week.share == shares[done]
         and has_passed(design, scaled[done], week.playback)
-        and plays_share(week.playback.played, week.share, scaled[done], points, night)
+        and plays_share(week.playback.played, week.share, scaled[done], points, floor, night)
     }
 
     weeks.push(Week { share, playback: packer.checked(design, scaled[index]) })
   }
 
-  proof weeks_are_in_order(points, night, scaled, weeks)
+  proof weeks_are_in_order(points, floor, night, scaled, weeks)
   weeks
 }

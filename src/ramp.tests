@@ -13,8 +13,16 @@ test "any ramp has the model's shares" (ramp: Ramp) {
 
 test "a level rounds down, but stays lit" {
   levels: List<Level> = [0, 1, 9, 19, 20, 999, 1000]
-  expect levels.map(level => scaled_level(level, 10, false)) == [0, 1, 1, 1, 2, 99, 100]
-  expect levels.map(level => scaled_level(level, 10, true)) == levels
+  expect levels.map(level => scaled_level(level, 10, lowest_floor, false))
+    == [0, 1, 1, 1, 2, 99, 100]
+  expect levels.map(level => scaled_level(level, 10, lowest_floor, true)) == levels
+}
+
+test "a lit level is raised to the floor, but never above its full level" {
+  levels: List<Level> = [0, 1, 49, 50, 51, 99, 100, 102, 1000]
+  expect levels.map(level => scaled_level(level, 50, 5, false))
+    == [0, 1, 49, 50, 50, 50, 50, 51, 500]
+  expect levels.map(level => scaled_level(level, 50, 5, true)) == levels
 }
 
 const daytime = "color blue\n08:00 0\n10:00 80\n18:00 80\n20:00 0\n"
@@ -74,14 +82,18 @@ fn dusky_color(keys: [(Minute, Dusky?)]) -> Color {
 test "any minute of any design is scaled as the model's is" (
   keys: [[(Minute, Dusky?); 6]; 3],
   share: Share,
+  floor: Floor,
 ) {
   colors = keys.map(color => dusky_color(color))
   sketch = Sketch { first: colors[0], others: [colors[1], colors[2]], points: 1, limit: 50 }
   wanted = design.parse(sketch.text()).curves
   points =
     List.filled_by(1440, minute => Point { minute, levels: wanted.map(curve => curve[minute]) })
-  expect as_model(scaled_points(points, share, NightLight.of(wanted)))
-    == model_ramp.scaled(sketch, as_model(points), share)
+  night = NightLight.of(wanted)
+  for lowest in [lowest_floor, floor] {
+    expect as_model(scaled_points(points, share, lowest, night))
+      == model_ramp.scaled(sketch, as_model(points), share, lowest.units)
+  }
 }
 
 fn as_model(points: [Point]) -> List<model_report.Point> {
@@ -91,13 +103,15 @@ fn as_model(points: [Point]) -> List<model_report.Point> {
 }
 
 // The search is slow, and any safe points will do, so these are drawn.
-test "any ramp only gets brighter, and keeps the dark and the limit" (
+test "any ramp only gets brighter, and keeps the dark, the limit and its floor" (
   sketch: Sketch,
   first: (Minute, [Level; 3]),
   others: List<(Minute, [Level; 3])>,
   ramp: Ramp,
+  given_floor: Floor?,
 ) {
   set_time_limit(120s)
+  floor = given_floor else lowest_floor
   wanted = design.parse(sketch.text())
   var drawn = ([first] + others.first_items(sketch.points - 1)).map(((minute, levels)) => {
     Point { minute, levels: copy levels[..wanted.names.size] }
@@ -106,7 +120,7 @@ test "any ramp only gets brighter, and keeps the dark and the limit" (
   drawn.sort_by(point => point.minute)
   drawn.dedup_by(point => point.minute)
   points = schedule.make_safe(wanted.curves, wanted.limit, drawn)
-  weeks = checked_weeks(wanted, points, weekly_shares(ramp.acclimate, ramp.weeks))
+  weeks = checked_weeks(wanted, points, weekly_shares(ramp.acclimate, ramp.weeks), floor)
   expect weeks.size == ramp.weeks
 
   var later = model_report.play(as_model(points))
@@ -119,6 +133,17 @@ test "any ramp only gets brighter, and keeps the dark and the limit" (
       }
     }
 
+    // A color only goes below the floor in a fade that the full schedule takes below it too.
+    for index, from in points {
+      to = points[(index + 1) % points.size]
+      for color, curve in played {
+        if min(from.levels[color], to.levels[color]) < floor.units { continue }
+        for elapsed in 0..day.span_between(from.minute, to.minute) {
+          expect curve[day.after(from.minute, elapsed)] >= floor.units
+        }
+      }
+    }
+
     later = played
   }
 }
@@ -128,7 +153,7 @@ test "a week that fails its playback fails the ramp" {
   Legacy.play.answer_next(List.filled(1440, u16(250)))
   Legacy.play.answer_next(List.filled(1440, u16(500)))
   points = [Point { minute: 0, levels: [500] }]
-  expect checked_weeks(wanted, points, [50, 75]) fails packer.FailedCheck {
+  expect checked_weeks(wanted, points, [50, 75], lowest_floor) fails packer.FailedCheck {
     reason: "it doesn't fade from point to point",
   }
 }
