@@ -79,6 +79,7 @@ Rules 7, 8, 10 and 11, and the promise about steady colors, concern the full sch
   to a tenth of a percent. If that's below the floor, it's raised to the floor or to the full schedule's
   level, whichever is lower, so 0 stays 0. A fade to or from 0 passes through lower levels.
 - The floor is 0.1% unless `--floor` gives one. Even `--floor 0.1` needs `--acclimate` and `--weeks`.
+  Its value counts and not its spelling, so 2.50 is 2.5, but like `--acclimate` it takes no % sign.
 - Night light keeps the full schedule's levels in every week, even below the floor. It's a stretch of one
   color's light that, as written, is at its peak in some minute when no color is above 10%. A color
   that's never dark is one stretch.

@@ -1,4 +1,4 @@
-// reefpack DESIGN SCHEDULE [--minutes] [--acclimate PERCENT --weeks COUNT]
+// reefpack DESIGN SCHEDULE [--minutes] [--acclimate PERCENT --weeks COUNT [--floor PERCENT]]
 //
 // Packs a design into a schedule for the lamp's controller, and compares it with the older
 // packer's. It can also write a dimmer schedule for each of a new coral's first weeks.
@@ -43,10 +43,11 @@ spec fn is_full(wanted: design.Design, full: packer.Playback) -> Bool {
 // Whether these are the weeks that the options ask for, made from the points that were chosen.
 spec fn is_ramp(options: Options, wanted: design.Design, weeks: [ramp.Week]) -> Bool {
   any packer.choose_points(_) returned chosen {
-    any ramp.checked_weeks(packed, points, shares, _) returned made {
+    any ramp.checked_weeks(packed, points, shares, floor) returned made {
       packed == wanted
         and points == chosen
         and shares == options.shares()
+        and floor == (options.floor else 0.1)
         and identical(made[..], weeks)
     }
   }
@@ -147,13 +148,18 @@ data Options {
   minutes: Bool,  // print every minute of both playbacks as CSV, in place of the summary
   acclimate: ramp.FirstShare?,  // start new corals at this share of the light
   weeks: ramp.WeekCount?,  // raise it over this many weeks, in SCHEDULE.week1 and so on
-} where (acclimate is none) == (weeks is none), "--acclimate and --weeks have to be given together"
+  floor: ramp.Floor?,  // in those weeks, don't dim a lit level below this much of full power
+}
+  where floor is none or (acclimate is not none and weeks is not none),
+    "--floor needs --acclimate and --weeks",
+    (acclimate is none) == (weeks is none), "--acclimate and --weeks have to be given together"
 
 Options is cli.Cli {
   design as "DESIGN",
   schedule as "SCHEDULE",
   acclimate as "--acclimate PERCENT",
-  weeks as "--weeks COUNT"
+  weeks as "--weeks COUNT",
+  floor as "--floor PERCENT"
 }
 
 fn Options.shares(self) -> List<ramp.Share> {
@@ -286,7 +292,7 @@ fn run(options: Options) {
   (older, newer, weeks) = (
     packer.older(wanted),
     packer.checked(wanted, points),
-    ramp.checked_weeks(wanted, points, options.shares(), ramp.lowest_floor),
+    ramp.checked_weeks(wanted, points, options.shares(), options.floor else ramp.lowest_floor),
   ) catch e {
     message = "the schedule failed its playback, so it wasn't written: {e.reason}"
     fail Failure { status: :failed_check, message }
