@@ -34,3 +34,12 @@ test "$(wc -c < ramp.week52)" -eq "$(wc -c < schedule)"
 tail -n 53 ramp-out | awk '
   { rising += $4 + 0 > highest; highest = $4 + 0 }
   END { exit rising != 53 || highest > 20000 }' || { tail -n 54 ramp-out; exit 1; }
+
+# So does the highest floor. It raises the first week, and none is brighter than the next.
+"$PROGRAM" design floored --acclimate 10 --weeks 52 --floor 20 > floored-out
+cmp floored schedule
+head -n "$(wc -l < out)" floored-out | cmp - out
+tail -n 53 floored-out | awk -v without="$(awk '$2 == "10%" { print $4 + 0 }' ramp-out)" '
+  NR == 1 { is_raised = without > 0 && $4 + 0 > without }
+  { rising += $4 + 0 >= highest; highest = $4 + 0 }
+  END { exit !is_raised || rising != 53 || highest > 20000 }' || { tail -n 54 floored-out; exit 1; }
