@@ -31,10 +31,11 @@ claim before io.save(_, bytes) {
   }
 }
 
-// Whether this is the playback of the points that were chosen for the design.
+// Whether this is the playback of the points that were chosen from the design alone, so that no
+// option can change it.
 spec fn is_full(wanted: design.Design, full: packer.Playback) -> Bool {
-  any packer.choose_points(_) returned chosen {
-    any packer.checked(packed, points) returned playback {
+  any packer.choose_points(searched) returned chosen {
+    searched == wanted and any packer.checked(packed, points) returned playback {
       packed == wanted and points == chosen and identical(playback, full)
     }
   }
