@@ -60,6 +60,17 @@ combined brightness, and `worst error` is measured from the dimmed design at tha
 warnings are about the full schedule alone. With `--minutes`, each row ends with a column for each week,
 headed `combined week 1` and so on.
 
+If your lamp flickers at low levels, give the weeks a floor, from 0.1% to 20% of full power with at most
+one decimal. It needs both of the other options, and `--floor 0.1` is the same as giving none.
+
+    tmp/main examples/reef.txt tmp/reef.bin --acclimate 30 --weeks 4 --floor 5
+
+A lit level that would come out below the floor is raised to it, so an 8% red is stored at 5.0%, 5.0%,
+5.2% and 6.5%. But no week is brighter than the full schedule, so a 3% red stays at 3% in every week.
+Night light stays as it is, 0 stays 0, and a fade to or from 0 still passes through lower levels.
+SCHEDULE and the summary above the weeks don't change. The weeks' figures are those of their files, and
+`worst error` is still measured from the design without the floor, so it shows what the floor adds.
+
 Each week's file gets the checks that SCHEDULE gets, and if any is refused, none is written. If a write
 fails, the weeks before it are new and the other files are old, so run it again before you load any.
 
@@ -112,7 +123,10 @@ and about 30 times for the thousands in slow/storm.sh, which takes two minutes.
 - As the C reader plays the bytes that are saved, no color is ever dimmer in a later week than in the
   same minute of an earlier one, and no week is ever brighter than the full schedule.
 - Each week has the full schedule's times. Its levels are the full schedule's at its share, rounded down
-  but still lit, or unchanged where night light was found. Finding night light is only tested.
+  but not below the floor, which is 0.1% unless you give one. A level that's already below the floor is
+  unchanged, and so is one where night light was found. Finding night light is only tested.
+- The schedule that's saved to SCHEDULE is made from the design alone, so a floor can't change it. That
+  the summary above the weeks doesn't change either is only tested.
 - An ordinary file is only replaced if it was empty or began with `RL` when it was read. That such a
   file is replaced, and the message and exit code for any other, are only tested.
 - The report is given two playbacks by the C reader: one of the bytes that were saved to SCHEDULE, and
