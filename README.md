@@ -112,47 +112,53 @@ and about 30 times for the thousands in slow/storm.sh, which takes two minutes.
 
 ## What's proved, checked and tested
 
-**Proved**
-- The only thing that's ever saved is a schedule that passed the checks below, against the design
-  that was parsed from the text of your DESIGN file. The full schedule is saved to SCHEDULE and each
-  week's to that week's file, and only after the system has said that that file isn't the design. A run
-  that accepts its arguments and exits with 0 has saved them all and printed a report. That wrong
-  arguments exit with 2, and how the weeks' files are named, are only tested.
-- Nothing is saved until every schedule has passed its playback, and every file has passed its checks.
-  That those checks catch two files that a link makes one is only tested.
-- As the C reader plays the bytes that are saved, no color is ever dimmer in a later week than in the
-  same minute of an earlier one, and no week is ever brighter than the full schedule.
-- Each week has the full schedule's times. Its levels are the full schedule's at its share, rounded down
-  but not below the floor, which is 0.1% unless you give one. A level that's already below the floor is
-  unchanged, and so is one where night light was found. Finding night light is only tested.
-- The schedule that's saved to SCHEDULE is made from the design alone, so a floor can't change it. That
-  the summary above the weeks doesn't change either is only tested.
-- An ordinary file is only replaced if it was empty or began with `RL` when it was read. That such a
-  file is replaced, and the message and exit code for any other, are only tested.
-- The report is given two playbacks by the C reader: one of the bytes that were saved to SCHEDULE, and
-  one of what the C packer made of that same design, with its points and its limit. It's also given the
-  reader's playback of each week's saved bytes. Working out the weeks' figures is only tested.
-- The worst error in each packer's column of the summary is the largest in any color and minute of its
-  playback, and it happens in the color and minute that are named. The proof goes as far as the
-  table's cells, and that the table is printed. A library lays the cells out.
-- A color's curve is at each level that was read at that level's time, and stays between that and the
-  next until the next time. So between two 0s it's dark. Reading the times and levels from the text,
-  putting each curve under its color's name, and a fade's exact shape, are only tested.
-- Whatever the search proposes, the final points keep every dark minute dark and stay within the
-  limit, all through every fade, if the fades are straight and round down.
-- If the design is never over its limit, a color with one level all day has just that level in each of
-  the final points.
-- A schedule that passed the checks below has no jump at midnight. No color moves by more than a
-  minute's share of the fade from the last point to the first.
+The proofs cover one run, and start from your design and options as the program read them. That it reads
+them rightly is only tested, and so is how closely the schedule follows your design.
+
+**Proved of the light**
+- The chosen points keep every dark minute dark and stay within your limit, all through every fade, as
+  long as the controller's fades are straight and round down.
+- There's no jump at midnight: the last point fades into the first.
+- If the design is never over its limit, a color with one level all day is stored at just that level.
+- The curve that a color is measured against has each of your levels at its time, and stays between that
+  and the next level until the next time. So between two 0s it's dark.
+
+**Proved of the weeks**
+- No color is ever dimmer in a later week than in the same minute of an earlier one, and no week is ever
+  brighter than the full schedule. That doesn't cover files from another run, such as a week 4 that's
+  left over after a run with `--weeks 2`.
+- Each week has the full schedule's times, and its stored levels at that week's share, rounded down but
+  not below the floor. Night light isn't dimmed, and nor is a level that the full schedule stores below
+  the floor. That can happen even where your design is above it.
+- `--acclimate`, `--weeks` and `--floor` can't change the full schedule.
+
+**Proved of your files**
+- Nothing is saved until every schedule has passed the checks below, and no file has been refused.
+- SCHEDULE gets the full schedule, each week's file gets that week's, and nothing else is saved.
+- A file is only saved once the system has said that it isn't your design. An ordinary file is only
+  replaced if it was empty or began with `RL` when it was looked at.
+- A run that accepts its arguments and exits with 0 has saved every schedule and printed a report.
+
+**Proved of the report**
+- It's made from the C reader's playback of the bytes that were saved, and of what the old packer made
+  of the same design, points and limit.
+- Each packer's `worst error` is its largest in any color and minute, and happens in the color and
+  minute that are named. That doesn't cover `worst error, apart from dimming`, or the table of weeks.
 
 **Checked on every run,** for the full schedule and each week, by playing the very bytes that will be
 saved through the C reader: the reader accepts them, there aren't too many points, darkness is dark, no
-minute is over the limit, and every minute, midnight included, is the fade that was planned. That a
-schedule passes is only tested.
+minute is over the limit, and every minute, midnight included, is the fade that was planned. The proofs
+about midnight and the order of the weeks rest on that last check. That a schedule passes is only tested.
 
 **Only tested**
-- The C code, a design's exact curves, the rest of the summary with its warnings, and the CSV. For
+- Reading the design's points, limit, names, times and levels, and a fade's exact shape.
+- That the weeks get the shares that your options ask for, how their files are named, and finding night
+  light.
+- The C code, the rest of the summary with its warnings and layout, the weeks' figures, and the CSV. For
   drawn designs, the curves and every byte of both reports are compared with a plain model's.
+- That a floor doesn't change the summary above the weeks.
+- The messages and exit codes of a run that fails, that an old schedule is replaced, and that a run is
+  refused if a link makes two of its files one.
 - That a crash leaves each file whole, old or new, and that the weeks are written in order, before
   SCHEDULE.
 - That a day which fits is played exactly, and that a moon gets its three points.
