@@ -52,3 +52,65 @@ is written on one line, and "the blue day" is `color blue, 08:00 0, 10:00 80, 17
    are all at 10% or less gets 100% of its light in a week whose share is 30%.
 8. **A folder as SCHEDULE leaves hidden files.** `DESIGN dir/ --acclimate 50 --weeks 2` writes
    dir/.week1 and dir/.week2, and then exits with 3.
+
+## 2027-01-08, at 88168b4
+
+One small bug found. The program wasn't changed. This review looked where the one above didn't.
+
+### What was tried
+- About 5,200 packings of drawn days, looking for light that stays off while points go unused, which
+  found the bug. Some compared a day in more and fewer points, some moved it round the clock, and 2,000
+  were searched for a point that does nothing. Those found no other fault.
+- Rules 8 and 11 of NOTES.md together, on 1,200 days with a moon and flashes, most of them barely above
+  10%, and often under a low limit. The moon was owed in 575. Both rules held in all.
+- Time, on 240 days of up to 14 colors with moons and storms, which gave item 11.
+- Paths with `..` after a link, a newline, bytes that aren't UTF-8, or too long a name for a week. Hard
+  links, a design from a pipe, the report sent to SCHEDULE, and the program run through a link.
+- Designs in UTF-16 or Latin-1, with CR alone, or cut short. Odd spellings of a level, and color names
+  with quotes, commas, `#` or wide letters, in the summary and the CSV.
+- Not tried: a file that the user may not write, since this session runs as root.
+
+### The bug: light at 0.1% stays off, though points are left over
+    points 59
+    limit 200
+    color blue
+    08:00 0
+    10:00 80 smooth
+    17:00 80
+    19:00 0 smooth
+    color moon
+    22:00 0
+    22:01 0.1
+    04:00 0.1
+    04:01 0
+
+- **The right answer** has the moon on, and no warning. NOTES.md says "If three points are left over,
+  they go to the stretch of light that's missed most", and this is the only one that's missed. Add the
+  moon's own four times to the program's 52 points, and those 56 play it exactly, with blue unchanged.
+- **The program** says `The schedule uses 52 of 59 points`, and then `The color moon stays off from 22:01
+  to 04:00. It needs more points, or a higher limit.` It also leaves the moon off and three or more
+  points unused at `points 40`, `48` and `56`. A moon of 0.2% comes on at `points 48` and `59`.
+- **More points don't always help.** In examples/reef.txt, set `points 255` and `limit 200`, and put
+  `21:31 0.1` and `02:09 0.1` in place of `23:50 2 smooth`. The moon stays off, with 71 points unused.
+- **A steady 0.1% is lost too, if the design is ever over its limit.** Take the blue above with
+  `points 56`, `limit 80` and `color glow, 00:00 0.1`. The glow is off all night, in 51 points, though it
+  needs none of its own there, and the limit leaves it room.
+
+### For the owner to decide
+These go on from the list above. README.md or NOTES.md allows each.
+
+9. **A glow or a second moon color takes away the moon's promise.** `points 8, limit 200, color blue,
+   09:00 0, 10:00 18 smooth, 19:30 18, 20:30 0 smooth, color white, 07:00 0, 12:45 45, 18:30 0, color moon,
+   22:00 0, 00:00 2, 02:00 0` plays its moon. Add `color glow, 00:00 0.1`, or a second color with the
+   moon's own times and levels, and the moon stays off, with a warning. Neither needs a point of its own,
+   but rule 8 only covers a moon that's up while the other colors are dark.
+10. **A steady color can go out with no warning, if the design is ever over its limit.** Add
+    `color glow, 00:00 0.5` to examples/reef.txt, with `limit 200`, and it's off from 13:25 to 14:00. With
+    the first ticket's blue, violet and white (in TICKET.md at 3a4de1c), `points 8` and `limit 150`, it's
+    off from 08:07 to 17:40. Like item 2, it reaches its peak at another time.
+11. **Five moons and a short storm can take nearly two minutes.** One such design, with six day colors,
+    five moonrises, ten one-minute flashes, `points 16` and `limit 150`, took 106 seconds and printed
+    nothing meanwhile. It took 13 without the flashes, 2 without the moons, and 0.3 without either.
+    Run four at a time, 12 of the 240 days took over 50 seconds, and none with up to two moons took 20.
+12. **A design that's cut short can light the whole night.** The blue day without its last line,
+    `19:00 0`, packs with exit 0 and no warning. Blue then fades from 80% at 17:00 to 0 at 08:00.
