@@ -1,9 +1,7 @@
 # Notes
 
 ## Open questions
-- What should a floor do to a level that's below it even in the full schedule, such as a red of 3% with
-  `--floor 5`? Raising it to 5% would make the weeks brighter than the full schedule, against rule 12,
-  and could break rules 1 and 2. So it's raised only to its full level, 3%, where it may still flicker.
+None.
 
 ## Rules that must always hold
 1. When I ask for a color to be dark, it's completely dark.
@@ -18,6 +16,7 @@
    within the limit, and sets, all while the other colors are dark. If the design without it packs in
    three fewer points to a worst error of at most 10%, with no light lost, then in the whole design it
    reaches at least half its peak, and the worst error is at most 10%. Both are apart from dimming.
+   No light is lost if no stretch stays off, and every other moon reaches half its peak.
    This holds for each of up to five moons, and more get a best effort and the usual warning. A moon
    whose points would turn a worst error of 10.0% into 10.1% is given up.
 9. No file of mine is replaced unless it's empty or begins as a schedule does.
