@@ -1236,6 +1236,80 @@ test "a leftover week is found past other files and gaps, but only by a ramp" wi
   })
 }
 
+type Stray =
+  | schedule
+  | link_to_schedule
+  | unreadable
+  | text(List<Letter>)
+  | folder
+  | link_to_design
+  | dangling_link
+  | link_to_itself
+
+fn Stray.put(self, name: Str) {
+  path = system.any_path(name)
+  match self {
+    :schedule => write_file(name, yesterday)
+    :link_to_schedule => link(path, to: "out")
+    :unreadable => {
+      write_file(name, "notes")
+      scenarios.main_host().edit_disk(disk => {
+        with Fs, Disk, FileInfo, FileControl = edit disk { file_details.chmod(path, 0o200) }
+      })
+    }
+    :text(letters) => write_file(name, letters.map(letter => letter.byte))
+    :folder => write_file("{name}/inside", yesterday)
+    :link_to_design => link(path, to: "triangle")
+    :dangling_link => link(path, to: "nowhere")
+    :link_to_itself => link(path, to: path)
+  }
+}
+
+// How a ramp ends if this is in a later week's place, unless it's ignored.
+fn Stray.refusal(self, week: Int) -> CommandResult? {
+  match self {
+    :schedule | :link_to_schedule => left_over(week)
+    :text(letters) if letters.first_items(2) == [:upper_r, :upper_l] => left_over(week)
+    :unreadable => CommandResult {
+      exit_code: 3,
+      stderr: "reefpack: \"./out.week{week}\": access is denied\n",
+    }
+    :text(_) | :folder | :link_to_design | :dangling_link | :link_to_itself => none
+  }
+}
+
+test "any ramp succeeds just if no later week's file may be a schedule" (
+  weeks: FewWeeks,
+  next: Stray?,
+  others: List<(model_ramp.Weeks, Stray)>,
+) with scenarios {
+  set_time_limit(120s)
+  var strays = others.first_items(4).filter(((week, _)) => week > weeks)
+  if next is some(stray) { strays.push((weeks + 1, stray)) }
+  strays.sort_by(((week, _)) => week)
+  strays.dedup_by(((week, _)) => week)
+  with_tool(() => {
+    for (week, stray) in strays { stray.put("out.week{week}") }
+    ran = run_command("triangle out --acclimate 50 --weeks {weeks}")
+    if strays.filter_map(((week, stray)) => stray.refusal(week)).first() is some(refusal) {
+      expect ran == refusal and read_file("out") == yesterday and read_file("out.week1") is none
+    } else {
+      expect ran.exit_code == 0 and ran.stderr == ""
+    }
+  })
+}
+
+test "a leftover week is reported after every other refusal" with scenarios {
+  with_tool(() => {
+    command = "triangle out --acclimate 50 --weeks 2"
+    write_file("out.week3", yesterday)
+    link("out.week1", to: "out")
+    expect run_command(command).stderr.contains("week 1 is also another of this run's files")
+    write_file("out.week2", steady)
+    expect run_command(command).stderr.contains("week 2 isn't a schedule")
+  })
+}
+
 test "a failed write stops the run, after the earlier weeks and before SCHEDULE" with scenarios {
   with_tool(() => {
     write_file("out.week2", yesterday)
