@@ -32,6 +32,7 @@ None.
     are those of playing back its file.
 14. If any file is refused, none is written.
 15. A floor never changes my full schedule, or the summary above the table of weeks.
+16. A ramp that succeeds leaves no later week's schedule from an earlier run.
 
 Rules 7, 8, 10 and 11, and the promise about steady colors, concern the full schedule alone.
 
@@ -89,7 +90,9 @@ Rules 7, 8, 10 and 11, and the promise about steady colors, concern the full sch
   first, and then the weeks in order. The weeks are written in order, and SCHEDULE last. A failed write
   stops the run with no report, and each file is whole, old or new.
 - A week's file may be a link, as SCHEDULE may. If links make two of a run's files the same one, the run
-  is refused with exit 2, after the other checks, since a brighter schedule would replace a dimmer one.
+  is refused with exit 2, after each file's checks, since a brighter schedule would replace a dimmer one.
 - A folder or a read-only file passes the checks, and then fails its write, after any earlier weeks.
 - Two runs at once for one SCHEDULE don't take turns. Each file is whole, but may be from either run.
-- Files of later weeks, from an earlier run, are left alone.
+- The later weeks' files are looked at last, in order, and the first that's a schedule or can't be read
+  stops the ramp. A link that leads nowhere, or in a loop, is ignored. One that leads into a folder that
+  can't be searched counts as a file that can't be read.

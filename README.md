@@ -74,6 +74,10 @@ SCHEDULE and the summary above the weeks don't change. The weeks' figures are th
 Each week's file gets the checks that SCHEDULE gets, and if any is refused, none is written. If a write
 fails, the weeks before it are new and the other files are old, so run it again before you load any.
 
+A ramp is also refused if a later week's file, up to week 52, is an ordinary file, or a link to one, that
+begins with `RL`. It's left from an earlier run, and may be too bright, so remove it and run again. Other
+files there are ignored. A run without `--weeks` doesn't look, so any old weeks stay beside its SCHEDULE.
+
 ## A design
 
     points 8      # how many time points the controller can store

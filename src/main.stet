@@ -104,7 +104,23 @@ claim before io.save(path, _) {
 // An ordinary file is only replaced if, when it was read, it was empty or began with "RL".
 claim before io.save(path, _) { may_replace(path) returned true }
 
-claim never uses files except [io.read_text, io.is_same_file, may_replace, is_same_place, io.save]
+// A ramp is only saved once no later week's file has been found to be a schedule.
+claim before io.save(_, _) {
+  any cli.read<Options>(_, _, _, _, _) returned options {
+    if options.weeks is some(count) {
+      every index in count..52 { is_schedule(options.week_path(index + 1)) returned false }
+    }
+  }
+}
+
+claim never uses files except [
+  io.read_text,
+  io.is_same_file,
+  may_replace,
+  is_schedule,
+  is_same_place,
+  io.save,
+]
 
 spec fn was_saved(path: Path, playback: packer.Playback) -> Bool {
   any io.save(saved_path, bytes) returned _ { saved_path == path and bytes == playback.image }
@@ -220,6 +236,31 @@ fn may_replace(path: Path) -> Bool {
   count == 0 or start[..count] == image.signature
 }
 
+// Whether this is an ordinary file, or a link to one, that begins as a schedule does.
+fn is_schedule(path: Path) -> Bool {
+  claim never uses files except [io.stat, io.open, io.File.read_at]
+  claim io.stat(path) called and io.stat.calls.size <= 1
+  claim every contents: List<u8> {
+    every io.stat(_) returned found {
+      if succeeds
+          and found is some(stat)
+          and stat.kind is :file
+          and io.holds(path.display(), contents) {
+        result == (contents.size >= 2 and contents[0] == 'R' and contents[1] == 'L')
+      }
+    }
+  }
+
+  // A loop of links, or a name that's too long, leads to no file.
+  found = io.stat(path) catch io.Error { reason: :invalid, .. } { none }
+  stat = found else return false
+  if stat.kind is not :file { return false }
+
+  var start: [u8; 2] = [0, 0]
+  count = io.open(path).read_at(0, edit start)
+  start[..count] == image.signature
+}
+
 // Whether saving to either would replace the other, even if there's no such file yet.
 fn is_same_place(first: Path, second: Path) -> Bool {
   claim never uses files except [files.read]
@@ -269,9 +310,25 @@ fn check_files(options: Options, week_count: Size) {
   }
 }
 
+// A keeper who loads each week's file in turn would go on to those of an earlier, longer ramp.
+fn check_later_weeks(options: Options, week_count: ramp.WeekCount) {
+  for index in week_count..ramp.max_weeks {
+    invariant every done in week_count..index {
+      is_schedule(options.week_path(done + 1)) returned false
+    }
+
+    number = index + 1
+    if is_schedule(options.week_path(number)) {
+      message = "the file for week {number} is left from an earlier run, so nothing was written"
+      fail Failure { status: :bad_usage, message }
+    }
+  }
+}
+
 fn save_schedules(options: Options, full: [u8], weeks: [ramp.Week]) {
   {
     check_files(options, weeks.size)
+    if options.weeks is some(count) { check_later_weeks(options, count) }
     for index, week in weeks {
       invariant io.save.calls.size == index
       invariant every done in 0..index {

@@ -573,7 +573,7 @@ test "it writes a file for each week, and the same SCHEDULE as without them" wit
     write_file("reef.txt", two_colors)
     write_file("out.week1", "")
     write_file("out.week2", yesterday)
-    write_file("out.week5", yesterday)
+    write_file("out.week5", steady)
     expect run_command("reef.txt out --acclimate 50 --weeks 4").exit_code == 0
     for index, (blue, white) in [(400, 150), (496, 186), (600, 225), (696, 261)] {
       points = model_report.points_in(saved_at("out.week{index + 1}"))
@@ -581,7 +581,7 @@ test "it writes a file for each week, and the same SCHEDULE as without them" wit
       expect points[2].levels == [blue, white]
     }
 
-    expect read_file("out.week5") == yesterday
+    expect read_file("out.week5") == steady
     expect run_command("reef.txt plain").exit_code == 0
     expect saved_at("out") == saved_at("plain") and read_file("plain.week1") is none
   })

@@ -11,7 +11,9 @@ import ./schedule { Point }
 pub const full_share = 100
 pub type Share = Int where 10 <= it <= full_share
 pub type FirstShare = Int where 10 <= it < full_share
-pub type WeekCount = Int where 1 <= it <= 52
+
+pub const max_weeks = 52
+pub type WeekCount = Int where 1 <= it <= max_weeks
 
 // The percentage of full power below which a week doesn't dim a lit level.
 pub type Floor = Decimal(1) where 0.1 <= it <= 20

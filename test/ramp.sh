@@ -26,6 +26,20 @@ awk -F, '
   }
   END { exit !(NR == 1441 && wrong == 0) }' minutes
 
+# A shorter ramp would leave the later weeks behind, beginning with the link.
+code=0
+"$PROGRAM" design ../card/reef.bin --acclimate 50 --weeks 6 > out 2> err || code=$?
+test "$code" -eq 2
+grep -qF "the file for week 7 is left from an earlier run" err
+
+# No schedule is left in a pipe, a device or a loop of links, or under a name that's too long, as
+# these are from week 10 on.
+long=$(printf '%0249d' 0)
+mkfifo "$long.week2"
+ln -s /dev/zero "$long.week3"
+ln -s "$long.week4" "$long.week4"
+"$PROGRAM" design "$long" --acclimate 50 --weeks 1 > out
+
 # With SCHEDULE linked to a week's file, that week would end up at full light.
 cp ../card/reef.bin.week1 week1
 ln -sf reef.bin.week1 ../card/reef.bin
