@@ -1,7 +1,7 @@
 import ./day { Level, Minute }
 import ./design { Design }
 import ./model { tenths_text, time_text }
-import ./model_report { dimmed, highest, stretches, warning }
+import ./model_report { dimmed, highest, low_peak_warning, stretches }
 import ./packer
 import ./schedule { Point }
 import ./search
@@ -55,7 +55,7 @@ fn Calm.outcome(self, wanted: Design, points: [Point]) -> Outcome {
     }
 
     for stretch in stretches(curve) {
-      if warning(stretch, reachable[color], played[color]) is not none {
+      if low_peak_warning(stretch, reachable[color], played[color]) is not none {
         warned.push((color, stretch[0]))
       }
     }

@@ -92,9 +92,32 @@ pub fn stretches(wanted: [Int]) -> List<List<Int>> {
   found
 }
 
+fn times_of(stretch: [Int]) -> Text {
+  "from {time_text(stretch[0])} to {time_text(stretch[stretch.size - 1])}"
+}
+
 // What the keeper is told of a stretch of one color, after that color's name.
-pub fn warning(stretch: [Int], allowed: [Int], played: [Int]) -> Text? {
-  when = "from {time_text(stretch[0])} to {time_text(stretch[stretch.size - 1])}"
+fn warnings(stretch: [Int], written: [Int], allowed: [Int], played: [Int]) -> List<Text> {
+  ending = "{times_of(stretch)}. It needs more points."
+  (got, owed) = (stretch.map(minute => played[minute]), stretch.map(minute => allowed[minute]))
+  var found = List<Text>()
+  if low_peak_warning(stretch, allowed, played) is some(words) {
+    found.push(words)
+  } else if F64(got.sum()) < F64(owed.sum()) / 2.0 {
+    found.push("gets {percent((1000 * got.sum()).floor_div(owed.sum()))} of its light, {ending}")
+  }
+
+  asked = highest(stretch.map(minute => written[minute]))
+  if highest(got) - asked > 100 {
+    found.push("reaches {percent(highest(got))}, above its {percent(asked)}, {ending}")
+  }
+
+  found
+}
+
+// These are the only warnings that count in the rule for flashes.
+pub fn low_peak_warning(stretch: [Int], allowed: [Int], played: [Int]) -> Text? {
+  when = times_of(stretch)
   got = highest(stretch.map(minute => played[minute]))
   owed = highest(stretch.map(minute => allowed[minute]))
   if got == 0 {
@@ -143,7 +166,7 @@ pub fn summary(sketch: Sketch, image: [u8]) -> Text {
   reachable = dimmed(wanted, sketch.limit)
   for color, name in sketch.names() {
     for stretch in stretches(wanted[color]) {
-      if warning(stretch, reachable[color], played[color]) is some(words) {
+      for words in warnings(stretch, wanted[color], reachable[color], played[color]) {
         text.add("\nThe color {name} {words}\n")
       }
     }

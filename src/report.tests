@@ -7,7 +7,7 @@ fn summary_of(wanted: Design, points: [Point]) -> Text {
 }
 
 // The search seldom plays a color far too low, so these schedules are drawn and not searched for.
-test "any schedule is warned of just the light that's off or below half" (
+test "any schedule is warned of just the light that's off, below half or far too bright" (
   sketch: Sketch,
   first: (Minute, [Level; 3]),
   others: List<(Minute, [Level; 3])>,
@@ -40,4 +40,18 @@ test "exactly half of what the limit allows gets no warning" {
   }
 
   expect summary_of(wanted, points).ends_with("\n\n{last}\n")
+}
+
+test "exactly half of a stretch's light gets no warning" {
+  wanted = design.parse("points 3\nlimit 100\ncolor a\n23:58 0\n23:59 90\n00:00 90\n00:01 0")
+  level: Level = each(899, 900)
+  points = [
+    Point { minute: 0, levels: [level] },
+    Point { minute: 1, levels: [0] },
+    Point { minute: 1439, levels: [0] },
+  ]
+
+  warning = "The color a gets 49.9% of its light, from 23:59 to 00:00. It needs more points."
+  expect warnings(wanted, packer.checked(wanted, points)).join("")
+    == if level == 900 { "" } else { warning }
 }
