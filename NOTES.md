@@ -33,8 +33,10 @@ None.
 14. If any file is refused, none is written.
 15. A floor never changes my full schedule, or the summary above the table of weeks.
 16. A ramp that succeeds leaves no later week's schedule from an earlier run.
+17. I'm warned of every stretch that gets under half its light, or peaks more than 10% above what I wrote.
+    Only rule 10's warnings count in rules 8 and 11.
 
-Rules 7, 8, 10 and 11, and the promise about steady colors, concern the full schedule alone.
+Rules 7, 8, 10, 11 and 17, and the promise about steady colors, concern the full schedule alone.
 
 ## Other rules
 - The controller's format is the one in legacy/reef.h: levels in tenths of a percent, straight fades
@@ -62,9 +64,9 @@ Rules 7, 8, 10 and 11, and the promise about steady colors, concern the full sch
 - A moon may be a night's stretch of a color that's also used by day. The day may be followed less
   closely to keep a moon, up to a worst error of 10%. If several moons can't all be kept, the fewest
   stretches of light are lost.
-- A stretch that comes on is judged by its played peak, against its peak in the dimmed design. Exactly
-  half gets no warning. The warnings go by color, and then by time from that color's first dark minute.
-  They're in the summary, so `--minutes` prints none.
+- A stretch gets no warning for exactly half of its peak or its light, or for peaking exactly 10% too
+  high. Its share of its light is rounded down to a tenth of a percent. The warnings go by color, and then
+  by time from that color's first dark minute. They're in the summary, so `--minutes` prints none.
 - If the design is over the limit, the report says so, and also gives the worst error from the dimmed
   design.
 - If several minutes tie for the worst error, the earliest is named.

@@ -21,9 +21,15 @@ That prints the chosen points, and then:
     highest combined brightness       219.2%      224.8%
 
 An error is how far one color is from your design in one minute, in percent of full power. A warning
-follows for each stretch of light that stays off, or below half of the peak that your limit allows it:
+follows for each stretch of light that stays off, or below half of the peak that your limit allows it, or
+else gets less than half of the light that your limit allows it:
 
     The color white peaks at 0.6%, not 30.0%, from 09:01 to 18:59. It needs more points.
+    The color blue gets 25.6% of its light, from 08:01 to 18:59. It needs more points.
+
+Another follows if the stretch peaks more than 10% of full power above the peak that you wrote:
+
+    The color blue reaches 100.0%, above its 80.0%, from 08:01 to 18:59. It needs more points.
 
 To get every minute of your design and of both playbacks as CSV, in place of that summary:
 

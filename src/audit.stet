@@ -109,6 +109,8 @@ pub fn Stretch.highest_in(self, curve: Curve) -> Level {
   @minutes().map(minute => curve[minute]).max() else panic("a stretch has minutes")
 }
 
+pub fn Stretch.total_in(self, curve: Curve) -> Int { @minutes().sum(minute => curve[minute]) }
+
 // The middle one of its brightest minutes.
 pub fn Stretch.peak_in(self, curve: Curve) -> Minute {
   highest = @highest_in(curve)

@@ -10,6 +10,9 @@ import ./ramp { NightLight, Week }
 import ./schedule { Point }
 import ./target
 
+// How far a stretch of light may peak above its design with no warning.
+const max_overshoot = 100
+
 // Whether a table has this text in a column, in a row that has this label.
 spec fn has_cell(row: [Text], label: Str, column: Int, text: Str) -> Bool {
   0 < column < row.size and row[0] == label and row[column] == text
@@ -138,8 +141,12 @@ fn warnings(design: Design, newer: Playback) -> List<Text> {
   dimmed = target.dimmed_day(design.curves, design.limit)
   for color, name in design.names {
     for lit in audit.lit_stretches(design.curves[color]) {
-      if lit.falls_short(dimmed[color], newer.played[color]) {
-        lines.push("The color {name} {shortfall(lit, dimmed[color], newer.played[color])}")
+      played = newer.played[color]
+      for problem in [
+        shortfall(lit, dimmed[color], played),
+        excess(lit, design.curves[color], played),
+      ] {
+        if problem is some(words) { lines.push("The color {name} {words}") }
       }
     }
   }
@@ -147,15 +154,32 @@ fn warnings(design: Design, newer: Playback) -> List<Text> {
   lines
 }
 
-fn shortfall(lit: Stretch, dimmed: Curve, played: Curve) -> Text {
-  when = "from {clock_text(lit.first)} to {clock_text(lit.last)}"
+fn shortfall(lit: Stretch, dimmed: Curve, played: Curve) -> Text? {
   highest = lit.highest_in(played)
   if highest == 0 {
-    return "stays off {when}. It needs more points, or a higher limit."
+    return "stays off {times_of(lit)}. It needs more points, or a higher limit."
   }
 
-  "peaks at {percent(highest)}, not {percent(lit.highest_in(dimmed))}, {when}. It needs more points."
+  if lit.falls_short(dimmed, played) {
+    return needs_points("peaks at {percent(highest)}, not {percent(lit.highest_in(dimmed))}", lit)
+  }
+
+  (given, asked) = (lit.total_in(played), lit.total_in(dimmed))
+  if given * 2 >= asked { return none }
+  needs_points("gets {percent(given * 1000 / asked)} of its light", lit)
 }
+
+fn excess(lit: Stretch, written: Curve, played: Curve) -> Text? {
+  (highest, asked) = (lit.highest_in(played), lit.highest_in(written))
+  if highest <= asked + max_overshoot { return none }
+  needs_points("reaches {percent(highest)}, above its {percent(asked)}", lit)
+}
+
+fn needs_points(problem: Str, lit: Stretch) -> Text {
+  "{problem}, {times_of(lit)}. It needs more points."
+}
+
+fn times_of(lit: Stretch) -> Text { "from {clock_text(lit.first)} to {clock_text(lit.last)}" }
 
 fn weeks_table(design: Design, full: Playback, weeks: [Week]) -> Text {
   dimmed = target.dimmed_day(design.curves, design.limit)

@@ -24,7 +24,7 @@ test "any schedule is warned of just the light that's off, below half or far too
     == model_report.summary(sketch, packer.checked(wanted, points).image)
 }
 
-test "exactly half of what the limit allows gets no warning" {
+test "exactly half of the peak that the limit allows is only warned of for its light" {
   wanted = design.parse("points 3\nlimit 40\ncolor a\n22:00 0\n00:00 90\n02:00 0")
   level: Level = each(199, 200)
   points = [
@@ -34,7 +34,7 @@ test "exactly half of what the limit allows gets no warning" {
   ]
 
   last = if level == 200 {
-    "The design asks for up to 90.0%, so it's dimmed to 40.0%."
+    "The color a gets 32.0% of its light, from 22:01 to 01:59. It needs more points."
   } else {
     "The color a peaks at 19.9%, not 40.0%, from 22:01 to 01:59. It needs more points."
   }
