@@ -370,3 +370,11 @@ test "any steady colors are played at just their levels, beside any day" (
   wanted = if has_room { roomy } else { Design { ..roomy, limit: audit.peak(roomy.curves) } }
   expect packed(wanted).played[2..] == wanted.curves[2..]
 }
+
+test "a steady glow stays on while the example is over its limit" {
+  text = reef_bytes.utf8_lossy().replace("limit 250", "limit 200")
+  wanted = design.parse("{text}\ncolor glow\n00:00 0.5")
+  played = packed(wanted).played
+  expect played[5].min() == 4 and played[5].max() == 5
+  expect error_apart_from_dimming(wanted, played) <= 40
+}
