@@ -9,6 +9,7 @@ import ./legacy
 import ./schedule { Point }
 import ./search
 import ./steady
+import ./target
 
 // An image, and what the controller's reader makes of it.
 pub data Playback { image: List<u8>, played: Day, audit: Audit }
@@ -35,6 +36,11 @@ pub data FailedCheck { reason: Text }
 pub fn choose_points(design: Design) -> List<Point> {
   claim schedule.is_safe(design.curves, design.limit, result)
   claim steady.is_held(design, result)
+  claim steady.stays_lit(
+    design,
+    target.dimmed_day(design.curves, design.limit),
+    schedule.play(result),
+  )
 
   search.finish(design, flash.propose(design))
 }

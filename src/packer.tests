@@ -5,7 +5,6 @@ import ./model { Budget, Color, Key, Limit, Sketch }
 import ./model_packer { Goal, plain_error }
 import ./model_report
 import ./moon
-import ./target
 
 const reef_bytes: [u8] = embed "../examples/reef.txt"
 
@@ -377,4 +376,49 @@ test "a steady glow stays on while the example is over its limit" {
   played = packed(wanted).played
   expect played[5].min() == 4 and played[5].max() == 5
   expect error_apart_from_dimming(wanted, played) <= 40
+}
+
+// Dimming puts a glow of 0.1% out for part of the day, so that's a case of its own.
+type Glow = faintest | faint(Faint) | bright(DayLevel)
+
+fn Glow.level(self) -> Level {
+  match self {
+    :faintest => 1
+    :faint(level) => level
+    :bright(level) => level
+  }
+}
+
+type LimitPercent = Int where 0 <= it < 100
+
+test "any steady colors stay lit and within their levels, under any limit" (
+  daylight: [Daylight; 2],
+  glows: [Glow; 2],
+  flash_at: Minute?,
+  points: Budget,
+  percent: LimitPercent,
+) {
+  set_time_limit(120s)
+  var colors = ""
+  for index, glow in glows {
+    colors.add("color steady {index}\n{key_text(0, glow.level(), false)}")
+  }
+
+  for index, color in daylight { colors.add("color day {index}\n{color.keys()}") }
+  if flash_at is some(start) {
+    colors.add("color flash\n")
+    for elapsed, level in [0, 900, 0] { colors.add(key_text(start + elapsed, level, false)) }
+  }
+
+  roomy = design.parse("points {points}\nlimit 500\n{colors}")
+  wanted = Design { ..roomy, limit: audit.peak(roomy.curves) * percent / 100 }
+  dimmed =
+    model_report.dimmed(wanted.curves.map(curve => curve.map(level => Int(level))), wanted.limit)
+  played = packed(wanted).played
+  for color, glow in glows {
+    lowest = dimmed[color].min() else panic("a day has minutes")
+    for minute, level in played[color] {
+      expect lowest <= level <= glow.level() and (level > 0 or dimmed[color][minute] == 0)
+    }
+  }
 }

@@ -1,7 +1,7 @@
 // A color with one level all day needs no points of its own, so it's played at just that level.
 
 import ./audit
-import ./day { Brightness, Curve, Level, day_minutes }
+import ./day { Brightness, Curve, Day, Level, day_minutes }
 import ./design { Design }
 import ./schedule { Point }
 
@@ -15,6 +15,22 @@ pub spec fn is_held(design: Design, points: [Point]) -> Bool {
       }
     }
   }
+}
+
+// Whatever the limit, each steady light is lit whenever the dimmed design has it lit. It's never
+// below its lowest level there, or above its written level.
+pub spec fn stays_lit(design: Design, dimmed: Day, played: Day) -> Bool {
+  dimmed.size == design.curves.size
+    and played.size == design.curves.size
+    and every color, curve in design.curves {
+      if curve[0] > 0 and every level in curve { level == curve[0] } {
+        every minute, level in played[color] {
+          (level > 0 or dimmed[color][minute] == 0)
+            and level <= curve[0]
+            and any lowest in dimmed[color] { lowest <= level }
+        }
+      }
+    }
 }
 
 // Puts the steady colors at their levels. Points that already have them are left as they are.
