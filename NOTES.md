@@ -35,8 +35,10 @@ None.
 16. A ramp that succeeds leaves no later week's schedule from an earlier run.
 17. I'm warned of every stretch that gets under half its light, or peaks more than 10% above what I wrote.
     Only rule 10's warnings count in rules 8 and 11.
+18. A color with one level all day stays lit wherever the dimmed design has it lit. It never plays below
+    its lowest level in the dimmed design, or above its written level.
 
-Rules 7, 8, 10, 11 and 17, and the promise about steady colors, concern the full schedule alone.
+Rules 7, 8, 10, 11, 17 and 18 concern the full schedule alone.
 
 ## Other rules
 - The controller's format is the one in legacy/reef.h: levels in tenths of a percent, straight fades
@@ -58,7 +60,7 @@ Rules 7, 8, 10, 11 and 17, and the promise about steady colors, concern the full
 - A design's curves round down to a tenth of a percent, as the controller's fades do. So the first
   minutes of a very gentle dawn are 0, and count as darkness.
 - A steady color comes before the others. Where they'd overshoot into its share of the limit, they're
-  dimmed in proportion.
+  dimmed in proportion. One that dimming puts out for part of the day may stay on through it.
 - Dim light is protected. Where a color stays below 10% for an hour each way, the search counts its
   errors as if it peaked at 10%, up to ten times their size. The report's errors aren't weighted.
 - A moon may be a night's stretch of a color that's also used by day. The day may be followed less

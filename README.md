@@ -104,9 +104,11 @@ Levels are percentages with at most one decimal, and 0 means dark. A color's las
 its first. Where your colors add up to more than the limit, they're dimmed in proportion.
 
 A day that the controller can store just as you wrote it is played exactly. So is a color with one
-level all day, if the design is never over its limit. A moon of 1% to 10%, up while the other colors
-are dark, reaches at least half its peak whenever the rest of the day can spare three points and stay
-within 10%. NOTES.md has the exact rule, and its limits.
+level all day, if the design is never over its limit. Otherwise that color is lit whenever the dimmed
+design has it lit, and stays between its lowest dimmed level and the one that you wrote.
+
+A moon of 1% to 10%, up while the other colors are dark, reaches at least half its peak whenever the rest
+of the day can spare three points and stay within 10%. NOTES.md has the exact rule, and its limits.
 
 A flash is light of one color that peaks above 10% and lasts at most 15 minutes, between dark minutes.
 Flashes are dropped, with a warning, if they'd put the rest of the day more than 10% out, and further

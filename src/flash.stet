@@ -9,6 +9,7 @@ import ./schedule { Point }
 import ./search { max_error }
 import ./target { Target }
 import ./tuner
+import ./steady
 
 const max_flash_minutes = 15
 const max_dim_peak = 100
@@ -30,7 +31,8 @@ type Storm {
   dimmed: Day,
   flashes: List<Light>,
   others: List<Light>,
-  is_flashing: List<Bool>,  // for each minute
+  is_flashing: List<Bool>,           // for each minute
+  calm_points: List<Point>? = none,  // what `pack` made of the calm design, once that was needed
 }
 
 // What's wrong with a schedule, apart from the flashes.
@@ -39,54 +41,83 @@ type Harm {
   is_warned: List<Bool>,  // for each of the other stretches
 }
 
+// The calm design's own schedule.
+type Baseline { points: List<Point>, harm: Harm }
+
 // Points that do no more harm than the calm design's allow.
 type Calmer { points: List<Point>, allowed: Harm }
 
 // Returns at most the design's number of points, in order of time.
 pub fn propose(design: Design) -> List<Point> {
-  usual = pack(design)
-  storm = Storm.of(design)
-  calmer = storm.calmer_than(usual) else return usual
-
   // A moon that's owed comes with a worst error of at most 10%, which a dropped flash would pass.
   // If no schedule keeps both rules, the moon's comes first.
-  moonlit = search.keeping_owed_moons(design, usual, calmer.points, rest => {
-    points = pack(rest)
-    Storm.of(rest).calmer_than(points)?.points else points
-  })
+  tamed(design, (storm, usual, calmer) => {
+    moonlit = search.keeping_owed_moons(design, usual, calmer.points, rest => {
+      tamed(rest, (_, _, calmer_rest) => calmer_rest.points)
+    })
 
-  harmless =
-    moonlit.first_where(points => storm.harm_of(points, storm.dimmed).is_within(calmer.allowed))
-  harmless else moonlit.first() else calmer.points
+    harmless = moonlit.first_where(points => storm.allows(points, calmer.allowed))
+    harmless else moonlit.first() else calmer.points
+  })
+}
+
+// Packs a design, and asks `choose` what to use whenever its flashes cost too much.
+fn tamed(design: Design, choose: fn(Storm, [Point], Calmer) -> List<Point>) -> List<Point> {
+  var storm = Storm.of(design), points = pack(design)
+  if storm.calmer_than(points) is some(calmer) { points = choose(storm, points, calmer) }
+
+  // Mending comes last, so that it can't sway the choice of a schedule that needs none. But the
+  // calm design is mended too, so the two have to be compared again.
+  mended = steady.keep_lit(design, points)
+  calmer = storm.calmer_once_mended(mended) else return mended
+  choose(storm, mended, calmer)
 }
 
 // Returns none if the usual points' flashes cost the rest of the day no more than they may.
-fn Storm.calmer_than(self, usual: [Point]) -> Calmer? {
-  if @flashes.is_empty() { return none }
-
-  // This much is allowed however well the calm design does, which saves packing it.
-  harm = @harm_of(usual, @dimmed)
-  if harm.worst_error <= max_error and not harm.is_warned.has(true) { return none }
-
-  calm_design = without(@design, @flashes)
-  var points = pack(calm_design)
-  calm = @harm_of(points, target.dimmed_day(calm_design.curves, @design.limit))
-  allowed = Harm { ..calm, worst_error: max(calm.worst_error, max_error) }
-  if harm.is_within(allowed) { return none }
-
-  // An exact day lends the flashes no points, and one that's already far out has none to lend.
-  if calm.worst_error <= max_error {
-    lent = if calm.worst_error == 0 { calm } else { allowed }
-    if @pack_with_some_flashes(lent) is some(stormy) { points = stormy }
-  }
+fn Storm.calmer_than(edit self, usual: [Point]) -> Calmer? {
+  calm = try @calm_if_better(usual, (_, points) => points)
+  var points = @with_lent_points(calm, (_, stormy) => stormy)
 
   // New points can leave an old one idle, which may make room for more.
   missed = @most_missed_first(@others + @flashes)
-  while @spend_spare_points(edit points, missed, allowed) {}
-  Calmer { points, allowed }
+  while @spend_spare_points(edit points, missed, calm.allowed()) {}
+  Calmer { points, allowed: calm.allowed() }
+}
+
+fn Storm.calmer_once_mended(edit self, mended: [Point]) -> Calmer? {
+  calm = try @calm_if_better(mended, mend)
+  Calmer { points: @with_lent_points(calm, mend), allowed: calm.allowed() }
+}
+
+// The calm design's schedule after `finish`, unless these points do no more harm than it allows.
+fn Storm.calm_if_better(
+  edit self,
+  stormy: [Point],
+  finish: fn(Design, [Point]) -> List<Point>,
+) -> Baseline? {
+  if @flashes.is_empty() { return none }
+
+  // This much is allowed however well the calm design does, which saves packing it.
+  harm = @harm_of(stormy, @dimmed)
+  if harm.worst_error <= max_error and not harm.is_warned.has(true) { return none }
+
+  calm_design = without(@design, @flashes)
+  packed = @calm_points.take() else pack(calm_design)
+  points = finish(calm_design, packed)
+  @calm_points = packed
+
+  calm_dimmed = target.dimmed_day(calm_design.curves, @design.limit)
+  calm = Baseline { harm: @harm_of(points, calm_dimmed), points }
+  if harm.is_within(calm.allowed()) { none } else { calm }
+}
+
+fn Baseline.allowed(self) -> Harm {
+  Harm { ..@harm, worst_error: max(@harm.worst_error, max_error) }
 }
 
 fn pack(design: Design) -> List<Point> { search.finish(design, search.propose(design)) }
+
+fn mend(design: Design, points: [Point]) -> List<Point> { steady.keep_lit(design, points) }
 
 fn without(design: Design, flashes: [Light]) -> Design {
   var curves = copy design.curves
@@ -131,6 +162,10 @@ fn Storm.harm_of(self, points: [Point], dimmed: Day) -> Harm {
   Harm { worst_error, is_warned }
 }
 
+fn Storm.allows(self, points: [Point], allowed: Harm) -> Bool {
+  @harm_of(points, @dimmed).is_within(allowed)
+}
+
 fn Harm.is_within(self, allowed: Harm) -> Bool {
   for index, is_warned in @is_warned {
     if is_warned and not allowed.is_warned[index] { return false }
@@ -148,15 +183,24 @@ fn Storm.most_missed_first(self, lights: [Light]) -> List<Light> {
 // A curved day uses every point that it's given, so none would ever be spare for a flash. This
 // packs the design with as many of its most missed flashes as play well and do no more harm than is
 // allowed. Each try is a search, so it doubles their number until that fails, and then bisects.
-fn Storm.pack_with_some_flashes(self, allowed: Harm) -> List<Point>? {
+fn Storm.with_lent_points(
+  self,
+  calm: Baseline,
+  finish: fn(Design, [Point]) -> List<Point>,
+) -> List<Point> {
+  // An exact day lends the flashes no points, and one that's already far out has none to lend.
+  if calm.harm.worst_error > max_error { return calm.points }
+  allowed = if calm.harm.worst_error == 0 { calm.harm } else { calm.allowed() }
+
   flashes = @most_missed_first(@flashes)
-  var best: List<Point>? = none, kept = 0, too_many = flashes.size
+  var best = calm.points, kept = 0, too_many = flashes.size
   while kept + 1 < too_many {
     count = min(2 * kept + 1, (kept + too_many) / 2)
-    points = pack(without(@design, flashes[count..]))
+    stormy = without(@design, flashes[count..])
+    points = finish(stormy, pack(stormy))
     played = schedule.play(points)
     are_kept = not flashes[..count].any(flash => flash.falls_short(@dimmed, played))
-    if are_kept and @harm_of(points, @dimmed).is_within(allowed) {
+    if are_kept and @allows(points, allowed) {
       (best, kept) = (points, count)
     } else {
       too_many = count
@@ -175,7 +219,7 @@ fn Storm.spend_spare_points(
   allowed: Harm,
 ) -> Bool {
   lit = @with_lights(points, lights) else return false
-  if @harm_of(lit, @dimmed).is_within(allowed) {
+  if @allows(lit, allowed) {
     points = lit
     return true
   }

@@ -220,3 +220,12 @@ test "a flash isn't dropped if a moon is owed a worst error of 10%" {
   expect played[4].any(level => level >= 10) and audit.worst_miss(whole.curves, played).error <= 100
   expect_day_kept(whole)
 }
+
+test "a flash that dims a glow to nothing doesn't put it out as it rises" {
+  wanted = design.parse(
+    "points 7\nlimit 120\n{blue}color white\n{keys(720, 5, 0, 700)}{keys(900, 5, 0, 900)}color glow\n0:00 0.1"
+  )
+  played = played_for(wanted)
+  expect played[1][905] >= 700 and played[2].all(level => level == 1)
+  expect_day_kept(wanted)
+}

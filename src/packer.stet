@@ -36,13 +36,11 @@ pub data FailedCheck { reason: Text }
 pub fn choose_points(design: Design) -> List<Point> {
   claim schedule.is_safe(design.curves, design.limit, result)
   claim steady.is_held(design, result)
-  claim steady.stays_lit(
-    design,
-    target.dimmed_day(design.curves, design.limit),
-    schedule.play(result),
-  )
+  claim if schedule.play(result) returns played {
+    steady.stays_lit(design, target.dimmed_day(design.curves, design.limit), played)
+  }
 
-  search.finish(design, flash.propose(design))
+  steady.keep_lit(design, search.finish(design, flash.propose(design)))
 }
 
 // Encodes the points, plays the whole day back, and fails unless every minute keeps the rules.

@@ -422,3 +422,10 @@ test "any steady colors stay lit and within their levels, under any limit" (
     }
   }
 }
+
+test "a glow may go out with the dimmed design, so that a day which fits is exact" {
+  colors = "color blue\n08:00 0\n08:01 90\n17:00 90\n17:01 0\ncolor glow\n00:00 0.1"
+  wanted = design.parse("points 4\nlimit 80\n{colors}")
+  played = packed(wanted).played
+  expect error_apart_from_dimming(wanted, played) == 0 and played[1][720] == 0
+}

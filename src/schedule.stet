@@ -76,6 +76,14 @@ pub fn without_idle_points(take points: List<Point>) -> List<Point> {
 
 // The day that points in order of time are meant to play.
 pub fn play(points: [Point]) -> Day {
+  // No color goes below all of its points, or above them.
+  claim result.size == points[0].levels.size and every color, curve in result {
+    every level in curve {
+      (any point in points { level_of(point, color) <= level })
+        and any point in points { level <= level_of(point, color) }
+    }
+  }
+
   minutes = List.filled_by(day_minutes, minute => point_at(points, minute))
   List.filled_by(points[0].levels.size, color => minutes.map(point => point.levels[color]))
 }
@@ -84,6 +92,7 @@ pub fn play(points: [Point]) -> Day {
 pub fn dim_to_limit(levels: [Level], limit: Brightness) -> List<Level> {
   claim result.size == levels.size and result.sum() <= limit
   claim if levels.sum() <= limit { result == levels }
+  claim every color, level in levels { result[color] <= level }
 
   total = levels.sum()
   if total <= limit { return levels }
@@ -178,7 +187,10 @@ pub fn make_safe(wanted: Day, limit: Brightness, proposed: [Point]) -> List<Poin
   require every point in proposed { point.levels.size == wanted.size }
 
   claim result.size == proposed.size
-  claim every index, point in result { point.minute == proposed[index].minute }
+  claim every index, point in result {
+    point.minute == proposed[index].minute and point.levels.size == wanted.size
+  }
+
   claim is_safe(wanted, limit, result)
 
   // It doesn't get there by turning everything off: points that keep the rules are left alone.

@@ -35,6 +35,10 @@ pub fn Target.of(wanted: Day, limit: Brightness) -> Target {
 
 // The design, with its colors dimmed in each minute where they add up to more than the limit.
 pub fn dimmed_day(wanted: Day, limit: Brightness) -> Day {
+  claim result.size == wanted.size and every minute in 0..day_minutes {
+    every color in 0..wanted.size { result[color][minute] <= wanted[color][minute] }
+  }
+
   var dimmed = copy wanted
   for minute in 0..day_minutes {
     for color, level in dim_to_limit(wanted.map(curve => curve[minute]), limit) {
