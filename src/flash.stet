@@ -3,26 +3,19 @@
 // the calm design, which has its flashes dark, and the calm ones are used if they're better.
 
 import ./audit { Stretch }
-import ./day { Day, Level, Minute, after, day_minutes }
+import ./day { Curve, Day, Level, day_minutes }
 import ./design { Design }
 import ./schedule { Point }
 import ./search { max_error }
-import ./target { Target }
-import ./tuner
+import ./spare { Light, Patch }
 import ./steady
+import ./target
 
 const max_flash_minutes = 15
 const max_dim_peak = 100
 
-// A stretch of one color's light.
-type Light { color: Size, lit: Stretch }
-
-fn Light.is_flash(self, wanted: Day) -> Bool {
-  @lit.minutes().size <= max_flash_minutes and @lit.highest_in(wanted[@color]) > max_dim_peak
-}
-
-fn Light.falls_short(self, dimmed: Day, played: Day) -> Bool {
-  @lit.falls_short(dimmed[@color], played[@color])
+fn is_flash(lit: Stretch, wanted: Curve) -> Bool {
+  lit.minutes().size <= max_flash_minutes and lit.highest_in(wanted) > max_dim_peak
 }
 
 // A design, with its light sorted into flashes and the rest.
@@ -79,7 +72,7 @@ fn Storm.calmer_than(edit self, usual: [Point]) -> Calmer? {
   var points = @with_lent_points(calm, (_, stormy) => stormy)
 
   // New points can leave an old one idle, which may make room for more.
-  missed = @most_missed_first(@others + @flashes)
+  missed = spare.most_missed_first(@design, @others + @flashes)
   while @spend_spare_points(edit points, missed, calm.allowed()) {}
   Calmer { points, allowed: calm.allowed() }
 }
@@ -133,7 +126,7 @@ fn Storm.of(design: Design) -> Storm {
   for color, curve in design.curves {
     for lit in audit.lit_stretches(curve) {
       light = Light { color, lit }
-      if light.is_flash(design.curves) {
+      if is_flash(lit, curve) {
         flashes.push(light)
         for minute in lit.minutes() { is_flashing[minute] = true }
       } else {
@@ -174,12 +167,6 @@ fn Harm.is_within(self, allowed: Harm) -> Bool {
   @worst_error <= allowed.worst_error
 }
 
-fn Storm.most_missed_first(self, lights: [Light]) -> List<Light> {
-  aims = Target.of(@design.curves, @design.limit).colors
-  costs = lights.map(light => (tuner.cost_of_losing(aims[light.color], light.lit), light))
-  costs.sorted_by(((cost, _)) => -cost).map(((_, light)) => light)
-}
-
 // A curved day uses every point that it's given, so none would ever be spare for a flash. This
 // packs the design with as many of its most missed flashes as play well and do no more harm than is
 // allowed. Each try is a search, so it doubles their number until that fails, and then bisects.
@@ -192,7 +179,7 @@ fn Storm.with_lent_points(
   if calm.harm.worst_error > max_error { return calm.points }
   allowed = if calm.harm.worst_error == 0 { calm.harm } else { calm.allowed() }
 
-  flashes = @most_missed_first(@flashes)
+  flashes = spare.most_missed_first(@design, @flashes)
   var best = calm.points, kept = 0, too_many = flashes.size
   while kept + 1 < too_many {
     count = min(2 * kept + 1, (kept + too_many) / 2)
@@ -218,57 +205,10 @@ fn Storm.spend_spare_points(
   lights: [Light],
   allowed: Harm,
 ) -> Bool {
-  lit = @with_lights(points, lights) else return false
-  if @allows(lit, allowed) {
-    points = lit
-    return true
-  }
+  patches = lights.map(light => Patch.peaked(light, @dimmed))
+  points = spare.patched(@design, @dimmed, points, patches, lit => {
+    if @allows(lit, allowed) { lit } else { none }
+  }) else return false
 
-  // Judging each light by itself would take a playback for each, and there may be thousands.
-  half = lights.size / 2
-  half > 0
-    and (@spend_spare_points(edit points, lights[..half], allowed)
-      or @spend_spare_points(edit points, lights[half..], allowed))
-}
-
-// Gives each light that's off a point on either side and one at its peak, for as long as they fit.
-// Returns none if none does. Nothing is tuned, since that would bend the day towards a flash.
-fn Storm.with_lights(self, points: [Point], lights: [Light]) -> List<Point>? {
-  played = schedule.play(points)
-  var minutes = Set.of(points.map(point => point.minute)), chosen = List<Light>()
-  for light in lights {
-    (lit, dimmed) = (light.lit, @dimmed[light.color])
-    if lit.highest_in(played[light.color]) > 0 or lit.highest_in(dimmed) == 0 { continue }
-
-    needed = [after(lit.first, -1), lit.peak_in(dimmed), after(lit.last, 1)]
-    if minutes.size + needed.count(minute => not minutes.has(minute)) <= @design.points {
-      minutes.extend(needed)
-      chosen.push(light)
-    }
-  }
-
-  if chosen.is_empty() { return none }
-
-  var levels: Day = copy played
-  for light in chosen {
-    for minute in light.lit.minutes() { levels[light.color][minute] = @dimmed[light.color][minute] }
-  }
-
-  schedule.without_idle_points(minutes.keys().sorted().map(minute => @point_at(levels, minute)))
-}
-
-// To make room under the limit, colors are lowered to the dimmed design. None is ever raised, which
-// could light its darkness.
-fn Storm.point_at(self, levels: Day, minute: Minute) -> Point {
-  is_over = audit.combined(levels, minute) > @design.limit
-  Point {
-    minute,
-    levels: List.filled_by(levels.size, color => {
-      if is_over {
-        min(levels[color][minute], @dimmed[color][minute])
-      } else {
-        levels[color][minute]
-      }
-    }),
-  }
+  true
 }
