@@ -479,6 +479,30 @@ test "a steady night light of 0.1% is on all day" with scenarios {
   expect_report(text, expected)
 }
 
+test "a moon of 0.1% gets the points that are left over" with scenarios {
+  text = """
+    points {each(48, 59)}
+    limit 200
+    color blue
+    08:00 0
+    10:00 80 smooth
+    17:00 80
+    19:00 0 smooth
+    color moon
+    22:00 0
+    22:01 0.1
+    04:00 0.1
+    04:01 0
+    """
+  with_tool(() => {
+    write_file("design", text)
+    ran = run_command("design out")
+    expect ran.exit_code == 0 and not ran.stdout.contains("The color")
+    expect ran.stdout.lines()
+      .any(line => line.starts_with("worst error") and line.ends_with(" 0.1%"))
+  })
+}
+
 test "a flash at night doesn't put out the day" with scenarios {
   text = """
     points 5
