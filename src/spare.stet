@@ -49,7 +49,7 @@ pub fn patched(
 
 // Adds each patch whose light is still off, for as long as they fit. Returns none if none does.
 fn with_patches(design: Design, dimmed: Day, points: [Point], patches: [Patch]) -> List<Point>? {
-  var levels = schedule.play(points), is_patched = false
+  var levels: Day = schedule.play(points), is_patched = false
   var minutes = Set.of(points.map(point => point.minute))
   for patch in patches {
     color = patch.light.color
