@@ -391,6 +391,10 @@ fn Glow.level(self) -> Level {
 
 type LimitPercent = Int where 0 <= it < 100
 
+fn modeled_dimming(wanted: Design) -> List<List<Int>> {
+  model_report.dimmed(wanted.curves.map(curve => curve.map(level => Int(level))), wanted.limit)
+}
+
 test "any steady colors stay lit and within their levels, under any limit" (
   daylight: [Daylight; 2],
   glows: [Glow; 2],
@@ -412,8 +416,7 @@ test "any steady colors stay lit and within their levels, under any limit" (
 
   roomy = design.parse("points {points}\nlimit 500\n{colors}")
   wanted = Design { ..roomy, limit: audit.peak(roomy.curves) * percent / 100 }
-  dimmed =
-    model_report.dimmed(wanted.curves.map(curve => curve.map(level => Int(level))), wanted.limit)
+  dimmed = modeled_dimming(wanted)
   played = packed(wanted).played
   for color, glow in glows {
     lowest = dimmed[color].min() else panic("a day has minutes")
@@ -428,4 +431,45 @@ test "a glow may go out with the dimmed design, so that a day which fits is exac
   wanted = design.parse("points 4\nlimit 80\n{colors}")
   played = packed(wanted).played
   expect error_apart_from_dimming(wanted, played) == 0 and played[1][720] == 0
+}
+
+type Trace = Int where 1 <= it <= 2
+
+// Faint light that's switched on for a while, at any time of day.
+type Glimmer { start: Minute, length: Ramp, level: Trace }
+
+fn Glimmer.keys(self) -> Text {
+  corners = [(0, 0), (1, @level), (1 + @length, @level), (2 + @length, 0)]
+  corners.map(((elapsed, level)) => key_text(@start + elapsed, level, false)).join("")
+}
+
+test "no light that the limit allows stays off while three points go unused, however faint" (
+  daylight: Daylight,
+  glimmers: [Glimmer; 2],
+  glow: Glow?,
+  short_by: Budget,
+  percent: LimitPercent?,
+) {
+  set_time_limit(120s)
+  var colors = "color day\n{Daylight { ..daylight, is_smooth: true }.keys()}"
+  for index, glimmer in glimmers { colors.add("color {index}\n{glimmer.keys()}") }
+  if glow is some(light) {
+    colors.add("color steady\n{key_text(0, light.level(), false)}")
+  }
+
+  roomy = design.parse("points 255\nlimit 500\n{colors}")
+  limited = Design { ..roomy, limit: audit.peak(roomy.curves) * (percent else 100) / 100 }
+
+  // A curved day leaves the most points over when it's a few short of being exact.
+  points = max(choose_points(limited).size - short_by, 1)
+  wanted = Design { ..limited, points }
+  chosen = choose_points(wanted)
+  (dimmed, played) = (modeled_dimming(wanted), checked(wanted, chosen).played)
+  for color, curve in wanted.curves {
+    for stretch in model_report.stretches(curve.map(level => Int(level))) {
+      expect points - chosen.size < 3
+        or stretch.any(minute => played[color][minute] > 0)
+        or stretch.all(minute => dimmed[color][minute] == 0)
+    }
+  }
 }
