@@ -1,7 +1,9 @@
 # Notes
 
 ## Open questions
-None.
+- Should rule 11 count light of 0.1%? The ticket asks that a schedule which keeps rules 18 and 19 stay the
+  same. But rule 19 can turn such light on in the design without its flashes, and rule 11 then wants it on
+  with them too. Rule 11 is kept, so those schedules change, and can lose a flash.
 
 ## Rules that must always hold
 1. When I ask for a color to be dark, it's completely dark.
@@ -37,8 +39,10 @@ None.
     Only rule 10's warnings count in rules 8 and 11.
 18. A color with one level all day stays lit wherever the dimmed design has it lit. It never plays below
     its lowest level in the dimmed design, or above its written level.
+19. No stretch that the dimmed design has lit stays off while three points go unused, unless rule 8 or 11
+    calls for that.
 
-Rules 7, 8, 10, 11, 17 and 18 concern the full schedule alone.
+Rules 7, 8, 10, 11 and 17 to 19 concern the full schedule alone.
 
 ## Other rules
 - The controller's format is the one in legacy/reef.h: levels in tenths of a percent, straight fades
@@ -52,7 +56,9 @@ Rules 7, 8, 10, 11, 17 and 18 concern the full schedule alone.
   off, and the error shows it.
 - Light that doesn't fit doesn't put out the rest. If three points are left over, they go to the stretch
   of light that's missed most, for its brightness and its length. A flash only gets them if rule 11
-  still holds.
+  still holds. No light gets them if every moon is kept and they'd take the worst error past 10%.
+- Light of 0.1% needs up to four points to be played as written. With only three it peaks at 0.2%, if the
+  limit has room, and is lit for half of its time. As a last resort, a stretch comes on for one minute.
 - A schedule that keeps rule 11 isn't changed for its flashes, even if the day would be closer without
   them. The worst error in the report counts a flash that was dropped.
 - When flashes have to be dropped, those that are missed most are kept first. The day lends them points

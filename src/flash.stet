@@ -8,7 +8,6 @@ import ./design { Design }
 import ./schedule { Point }
 import ./search { max_error }
 import ./spare { Light, Patch }
-import ./steady
 import ./target
 
 const max_flash_minutes = 15
@@ -61,8 +60,8 @@ fn tamed(design: Design, choose: fn(Storm, [Point], Calmer) -> List<Point>) -> L
 
   // Mending comes last, so that it can't sway the choice of a schedule that needs none. But the
   // calm design is mended too, so the two have to be compared again.
-  mended = steady.keep_lit(design, points)
-  calmer = storm.calmer_once_mended(mended) else return mended
+  mended = mend(design, points)
+  calmer = storm.calmer_once_mended(points, mended) else return mended
   choose(storm, mended, calmer)
 }
 
@@ -77,9 +76,16 @@ fn Storm.calmer_than(edit self, usual: [Point]) -> Calmer? {
   Calmer { points, allowed: calm.allowed() }
 }
 
-fn Storm.calmer_once_mended(edit self, mended: [Point]) -> Calmer? {
+// The same for mended points. It may be enough to mend them with more care.
+fn Storm.calmer_once_mended(edit self, unmended: [Point], mended: [Point]) -> Calmer? {
   calm = try @calm_if_better(mended, mend)
-  Calmer { points: @with_lent_points(calm, mend), allowed: calm.allowed() }
+  allowed = calm.allowed()
+  var points = search.mend(@design, unmended, lit => @allows(lit, allowed))
+  if not @allows(points, allowed) {
+    points = search.mend(@design, @with_lent_points(calm, mend), lit => @allows(lit, allowed))
+  }
+
+  Calmer { points, allowed }
 }
 
 // The calm design's schedule after `finish`, unless these points do no more harm than it allows.
@@ -110,7 +116,7 @@ fn Baseline.allowed(self) -> Harm {
 
 fn pack(design: Design) -> List<Point> { search.finish(design, search.propose(design)) }
 
-fn mend(design: Design, points: [Point]) -> List<Point> { steady.keep_lit(design, points) }
+fn mend(design: Design, points: [Point]) -> List<Point> { search.mend(design, points, _ => true) }
 
 fn without(design: Design, flashes: [Light]) -> Design {
   var curves = copy design.curves

@@ -7,6 +7,7 @@ import ./design { Design }
 import ./moon { Moon, points_per_moon }
 import ./route
 import ./schedule { Point }
+import ./spare
 import ./steady
 import ./target { Target }
 import ./tuner
@@ -56,6 +57,21 @@ pub fn propose(design: Design) -> List<Point> {
 // Makes any proposed points into ones that keep the design's rules.
 pub fn finish(design: Design, take proposed: List<Point>) -> List<Point> {
   schedule.make_safe(design.curves, design.limit, steady.hold(design, proposed))
+}
+
+// Keeps the steady colors lit, and gives spare points to light that's off, in any way that
+// `is_allowed`. Points that need neither are left as they are.
+pub fn mend(design: Design, points: [Point], is_allowed: fn([Point]) -> Bool) -> List<Point> {
+  held = steady.keep_lit(design, points)
+  spare.with_lost_light(design, held, lit => is_allowed(lit) and not costs_moons(design, held, lit))
+}
+
+// A new point splits a fade, which may then round down past the error that comes with a moon.
+fn costs_moons(design: Design, points: [Point], changed: [Point]) -> Bool {
+  moons = moon.find_all(design.curves, design.limit)
+  not moons.is_empty()
+    and Attempt.of(design, moons, points).keeps_every_moon()
+    and not Attempt.of(design, moons, changed).keeps_every_moon()
 }
 
 // A moon is owed if `pack` plays the rest of the design in three fewer points, within 10% and with

@@ -5,8 +5,12 @@ import ./audit { Stretch }
 import ./day { Brightness, Day, Level, Minute, after }
 import ./design { Design }
 import ./schedule { Point }
+import ./steady
 import ./target { Target }
 import ./tuner
+
+// One where it comes on, one at its peak and one where it goes off.
+const points_per_light = 3
 
 // A stretch of one color's light.
 pub data Light { color: Size, lit: Stretch }
@@ -21,12 +25,91 @@ pub fn most_missed_first(design: Design, lights: [Light]) -> List<Light> {
   costs.sorted_by(((cost, _)) => -cost).map(((_, light)) => light)
 }
 
+// If three points are left over, this turns on what light it can, in any way that `is_allowed`.
+pub fn with_lost_light(
+  design: Design,
+  take points: List<Point>,
+  is_allowed: fn([Point]) -> Bool,
+) -> List<Point> {
+  if design.points - points.size < points_per_light { return points }
+
+  dimmed = target.dimmed_day(design.curves, design.limit)
+  lost = lost_light(design, dimmed, points)
+  if lost.is_empty() { return points }
+
+  missed = most_missed_first(design, lost)
+  flat = missed.map(light => Patch.flat(light, dimmed))
+  narrow = missed.map(light => Patch.raised(light, dimmed))
+    + missed.map(light => Patch.one_minute(light, dimmed))
+
+  // A flat top is closer, but another light may need its fourth point.
+  tries = [flat + narrow, narrow].map(
+    patches => fully_patched(design, dimmed, points, patches, is_allowed)
+  )
+  tries.min_by(tried => {
+    played = schedule.play(tried)
+    missed.map(light => light.lit.highest_in(played[light.color]) == 0)
+  }) else panic("there are two")
+}
+
+// The light that stays off, though the limit allows it.
+fn lost_light(design: Design, dimmed: Day, points: [Point]) -> List<Light> {
+  played = schedule.play(points)
+  var lost = List<Light>()
+  for color, curve in design.curves {
+    for lit in audit.lost_stretches(curve, played[color]) {
+      if lit.highest_in(dimmed[color]) > 0 { lost.push(Light { color, lit }) }
+    }
+  }
+
+  lost
+}
+
+fn fully_patched(
+  design: Design,
+  dimmed: Day,
+  unpatched: [Point],
+  patches: [Patch],
+  is_allowed: fn([Point]) -> Bool,
+) -> List<Point> {
+  var points = copy unpatched
+  loop {
+    lost = lost_light(design, dimmed, points).size
+
+    // Making room for a light can put a steady color out, and holding that can cost the light
+    // again.
+    points = patched(design, dimmed, points, patches, lit => {
+      held = steady.keep_lit(design, lit)
+      if lost_light(design, dimmed, held).size < lost and is_allowed(held) { held } else { none }
+    }) else return points
+  }
+}
+
 // A way to turn a light on: a dark point on either side of `on`, and `level` at each of `tops`.
 pub type Patch { light: Light, on: Stretch, tops: List<Minute>, level: Level }
 
 pub fn Patch.peaked(light: Light, dimmed: Day) -> Patch {
   peak = light.lit.peak_in(dimmed[light.color])
   Patch { light, on: light.lit, tops: [peak], level: dimmed[light.color][peak] }
+}
+
+fn Patch.flat(light: Light, dimmed: Day) -> Patch {
+  peaked = Patch.peaked(light, dimmed)
+  top = light.lit.minutes().filter(minute => dimmed[light.color][minute] == peaked.level)
+  if top.size == 1 { peaked } else { Patch { ..peaked, tops: [top[0], top[top.size - 1]] } }
+}
+
+// Fades round down, so a peak of 0.1% is lit for one minute, but one of 0.2% for half of the
+// stretch.
+fn Patch.raised(light: Light, dimmed: Day) -> Patch {
+  peaked = Patch.peaked(light, dimmed)
+  Patch { ..peaked, level: max(peaked.level, 2) }
+}
+
+// The last resort, which only takes room from the other colors in that minute.
+fn Patch.one_minute(light: Light, dimmed: Day) -> Patch {
+  peaked = Patch.peaked(light, dimmed)
+  Patch { ..peaked, on: Stretch { first: peaked.tops[0], last: peaked.tops[0] } }
 }
 
 // Adds the first of these patches that fit in the spare points and that `accept` takes, and returns
