@@ -3,7 +3,8 @@
 ## Open questions
 - Should rule 11 count light of 0.1%? The ticket asks that a schedule which keeps rules 18 and 19 stay the
   same. But rule 19 can turn such light on in the design without its flashes, and rule 11 then wants it on
-  with them too. Rule 11 is kept, so those schedules change, and can lose a flash.
+  with them too. Rule 11 is kept, so those schedules change. The day gives up points if it can spare them,
+  and otherwise a flash does.
 
 ## Rules that must always hold
 1. When I ask for a color to be dark, it's completely dark.

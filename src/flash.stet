@@ -3,7 +3,7 @@
 // the calm design, which has its flashes dark, and the calm ones are used if they're better.
 
 import ./audit { Stretch }
-import ./day { Curve, Day, Level, day_minutes }
+import ./day { Curve, Day, Level, PointCount, day_minutes }
 import ./design { Design }
 import ./schedule { Point }
 import ./search { max_error }
@@ -76,16 +76,35 @@ fn Storm.calmer_than(edit self, usual: [Point]) -> Calmer? {
   Calmer { points, allowed: calm.allowed() }
 }
 
-// The same for mended points. It may be enough to mend them with more care.
+// The same for mended points. Flashes are only dropped if nothing milder will do.
 fn Storm.calmer_once_mended(edit self, unmended: [Point], mended: [Point]) -> Calmer? {
   calm = try @calm_if_better(mended, mend)
   allowed = calm.allowed()
-  var points = search.mend(@design, unmended, lit => @allows(lit, allowed))
+  var points = @mended_within(unmended, allowed)
+  if not @allows(points, allowed) and @pack_with_room_for_lost_light(mended) is some(roomy) {
+    points = @mended_within(roomy, allowed)
+  }
+
   if not @allows(points, allowed) {
-    points = search.mend(@design, @with_lent_points(calm, mend), lit => @allows(lit, allowed))
+    points = @mended_within(@with_lent_points(calm, mend), allowed)
   }
 
   Calmer { points, allowed }
+}
+
+fn Storm.mended_within(self, points: [Point], allowed: Harm) -> List<Point> {
+  search.mend(@design, points, lit => @allows(lit, allowed))
+}
+
+// Packs the design again, with the flashes that these points play, and with points set aside for
+// the other light that they leave off. Returns none if there's no such light, or too much.
+fn Storm.pack_with_room_for_lost_light(self, points: [Point]) -> List<Point>? {
+  lost = spare.lost_light(@design, @dimmed, points)
+  dropped = lost.filter(light => is_flash(light.lit, @design.curves[light.color]))
+  if dropped.size == lost.size { return none }
+
+  budget = try PointCount.of(@design.points - spare.points_per_light * (lost.size - dropped.size))
+  pack(Design { ..without(@design, dropped), points: budget })
 }
 
 // The calm design's schedule after `finish`, unless these points do no more harm than it allows.

@@ -229,3 +229,47 @@ test "a flash that dims a glow to nothing doesn't put it out as it rises" {
   expect played[1][905] >= 700 and played[2].all(level => level == 1)
   expect_day_kept(wanted)
 }
+
+// Without the flash, the search leaves points over for the faint light. With it, it leaves none.
+test "faint light takes its points from a curved day, and not from a flash or a moon" {
+  set_time_limit(120s)
+  text = """
+    points 55
+    limit 500
+    color blue
+    07:48 0
+    10:10 47.9 smooth
+    16:58 50.5
+    19:10 0 smooth
+    color violet
+    06:13 0
+    07:59 60.3
+    18:29 60.3
+    19:21 0
+    color faint
+    07:27 0
+    07:28 0.1
+    08:10 0.1
+    08:11 0
+    color red
+    05:08 0
+    05:09 0.3
+    07:42 0.3
+    07:43 0
+    color moon
+    20:54 0
+    22:04 5.6 smooth
+    23:32 0 smooth
+    23:43 0
+    00:50 5.9 smooth
+    01:33 0 smooth
+    color white
+    08:12 0
+    08:14 70.4
+    08:23 70.4
+    08:25 0
+    """
+  wanted = design.parse(text)
+  played = played_for(wanted)
+  expect played[2].has(1) and audit.worst_miss(wanted.curves, played).error <= 2
+}

@@ -10,7 +10,7 @@ import ./target { Target }
 import ./tuner
 
 // One where it comes on, one at its peak and one where it goes off.
-const points_per_light = 3
+pub const points_per_light = 3
 
 // A stretch of one color's light.
 pub data Light { color: Size, lit: Stretch }
@@ -53,7 +53,7 @@ pub fn with_lost_light(
 }
 
 // The light that stays off, though the limit allows it.
-fn lost_light(design: Design, dimmed: Day, points: [Point]) -> List<Light> {
+pub fn lost_light(design: Design, dimmed: Day, points: [Point]) -> List<Light> {
   played = schedule.play(points)
   var lost = List<Light>()
   for color, curve in design.curves {
