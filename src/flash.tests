@@ -273,3 +273,13 @@ test "faint light takes its points from a curved day, and not from a flash or a 
   played = played_for(wanted)
   expect played[2].has(1) and audit.worst_miss(wanted.curves, played).error <= 2
 }
+
+test "flashes give way to faint light if the day has no points to spare" {
+  faint = "color early\n{keys(219, 3, 33, 1)}color late\n{keys(343, 1, 212, 1)}"
+  bolts = "color white\n{keys(664, 1, 10, 846)}{keys(813, 2, 7, 904)}"
+  wanted = design.parse(
+    "points 9\nlimit 500\ncolor blue\n08:30 0\n09:25 17.3\n19:07 17.3\n19:47 0\n{faint}{bolts}"
+  )
+  expect played_for(wanted)[1..3].all(curve => curve.has(1))
+  expect_day_kept(wanted)
+}

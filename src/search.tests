@@ -119,3 +119,33 @@ test "any schedule needs each of its points" (lamps: [Lamp; 2], budget: Few) {
     expect others.is_empty() or schedule.play(others) != schedule.play(points)
   }
 }
+
+// Blue's dawn is just 10% too low, and the faint light's points would split it.
+test "spare points aren't spent if that takes a day with a moon past 10%" {
+  moon: Level = each(0, 20)
+  wanted = design_of(9, """
+    color blue
+    07:59 0
+    08:00 10
+    09:00 71.7
+    10:00 0
+    color faint
+    08:29 0
+    08:30 0.1
+    08:31 0
+    color moon
+    22:00 0
+    22:01 {percent_text(moon)}
+    22:02 0
+    """)
+  points = [
+    (480, 0, 0),
+    (540, 617, 0),
+    (600, 0, 0),
+    (1320, 0, 0),
+    (1321, 0, Int(moon)),
+    (1322, 0, 0),
+  ].map(((minute, blue, night)) => Point { minute, levels: [blue, 0, night] })
+  played = schedule.play(mend(wanted, points, _ => true))
+  expect (played[1][510], worst_error(wanted, played)) == if moon > 0 { (0, 100) } else { (1, 101) }
+}
