@@ -67,7 +67,8 @@ Rules 7, 8, 10, 11 and 17 to 19 concern the full schedule alone.
 - A design's curves round down to a tenth of a percent, as the controller's fades do. So the first
   minutes of a very gentle dawn are 0, and count as darkness.
 - A steady color comes before the others. Where they'd overshoot into its share of the limit, they're
-  dimmed in proportion. One that dimming puts out for part of the day may stay on through it.
+  dimmed in proportion. One that dimming puts out for part of the day may stay on through it. In a
+  design that's over its limit, holding one can add a few percent to the worst error.
 - Dim light is protected. Where a color stays below 10% for an hour each way, the search counts its
   errors as if it peaked at 10%, up to ten times their size. The report's errors aren't weighted.
 - A moon may be a night's stretch of a color that's also used by day. The day may be followed less

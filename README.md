@@ -112,8 +112,11 @@ of the day can spare three points and stay within 10%. NOTES.md has the exact ru
 
 A flash is light of one color that peaks above 10% and lasts at most 15 minutes, between dark minutes.
 Flashes are dropped, with a warning, if they'd put the rest of the day more than 10% out, and further
-out than it is without them, or earn other light a warning. A spike on a color that's already lit is no
-flash, so it can still take points from the rest of the day.
+out than it is without them, or put other light off or below half its peak. A spike on a color that's
+already lit is no flash, so it can still take points from the rest of the day.
+
+No light that your limit allows stays off while three points go unused, even at 0.1%, unless the rules for
+moons and flashes call for that.
 
 The new packer's error can be larger than the old one's when points are scarce, since it spends some
 on keeping the dark, the moon and other dim light, which the old one doesn't. A design like the example
@@ -132,13 +135,15 @@ them rightly is only tested, and so is how closely the schedule follows your des
   long as the controller's fades are straight and round down.
 - There's no jump at midnight: the last point fades into the first.
 - If the design is never over its limit, a color with one level all day is stored at just that level.
+- Under any limit, the planned fades keep such a color lit whenever the dimmed design has it lit, and
+  between its lowest dimmed level and the one that you wrote. Working out the dimmed design is only tested.
 - The curve that a color is measured against has each of your levels at its time, and stays between that
   and the next level until the next time. So between two 0s it's dark.
 
 **Proved of the weeks**
 - No color is ever dimmer in a later week than in the same minute of an earlier one, and no week is ever
-  brighter than the full schedule. That doesn't cover files from another run, such as a week 4 that's
-  left over after a run with `--weeks 2`.
+  brighter than the full schedule. That doesn't cover files from another run, such as the weeks that are
+  left after a run without `--weeks`.
 - Each week has the full schedule's times, and its stored levels at that week's share, rounded down but
   not below the floor. Night light isn't dimmed, and nor is a level that the full schedule stores below
   the floor. That can happen even where your design is above it.
@@ -149,7 +154,9 @@ them rightly is only tested, and so is how closely the schedule follows your des
 - SCHEDULE gets the full schedule, each week's file gets that week's, and nothing else is saved.
 - A file is only saved once the system has said that it isn't your design. An ordinary file is only
   replaced if it was empty or began with `RL` when it was looked at.
-- A run that accepts its arguments and exits with 0 has saved every schedule and printed a report.
+- A ramp is only saved once each later week's file, up to week 52, has been looked at, and none was found
+  to be an ordinary file that begins with `RL`. That a failed look stops the run is only tested.
+ and exits with 0 has saved every schedule and printed a report.
 
 **Proved of the report**
 - It's made from the C reader's playback of the bytes that were saved, and of what the old packer made
@@ -175,7 +182,8 @@ about midnight and the order of the weeks rest on that last check. That a schedu
   SCHEDULE.
 - That a day which fits is played exactly, and that a moon gets its three points.
 - That a flash doesn't cost the rest of the day.
-- That light which doesn't fit doesn't put out the rest, and that no point is spent on nothing.
+- That light which doesn't fit doesn't put out the rest, that three spare points turn on light that's off,
+  and that no point is spent on nothing.
 - How closely the search follows the curves. The example has to stay within 3.9%, and twelve fixed
   days within about 2% of today's average errors. A drawn design may be at most an eighth and 1% worse
   than a plain packer's best with as many points, before any flashes are dropped, unless it has a moon
@@ -187,8 +195,8 @@ about midnight and the order of the weeks rest on that last check. That a schedu
 - src/design.stet reads a design, and src/target.stet works out what to aim for.
 - src/route.stet chooses the points, src/tuner.stet improves them, and src/schedule.stet makes them
   safe. src/search.stet runs the first two, and runs them again for a moon that src/moon.stet finds.
-  src/steady.stet puts steady colors at their levels, and src/flash.stet drops the flashes that cost
-  too much.
+  src/steady.stet puts steady colors at their levels, src/spare.stet gives spare points to light that's
+  off, and src/flash.stet drops the flashes that cost too much.
 - src/packer.stet checks the result through the reader, with src/audit.stet, and src/report.stet
   words it. src/ramp.stet makes the weeks, and has each checked in the same way.
 - package.stet lets the program edit any file, since no narrower limit covers names beside SCHEDULE in
