@@ -357,6 +357,9 @@ fn run(options: Options) {
   }
 
   save_schedules(options, newer.image, weeks)
+  prove is_full(wanted, newer) and is_ramp(options, wanted, weeks)
+  prove every index, week in weeks { was_saved(options.week_path(index + 1), week.playback) }
+
   text = if options.minutes {
     report.minutes(wanted, older, newer, weeks)
   } else {
