@@ -2,15 +2,43 @@
 
 An aquarium lamp's controller stores only a few time points, which all its colors share, and fades
 between them. `reefpack` chooses those points to follow the day that you designed, and writes the
-schedule. It replaces an older C packer that spaced the points evenly, and it plays both packers'
-schedules through the controller's C reader to show how they compare.
+schedule. A color that you want dark stays dark, and the colors never add up to more than your limit.
 
-## Running it
+It replaces an older C packer that spaced the points evenly, and it plays both packers' schedules through
+the controller's C reader to show how they compare. Only the new packer's schedule is saved.
 
-    stet build    # needs a C compiler; keep tmp/main.foreign beside tmp/main
+## Designing a day
+
+A design is a text file that gives each color's level at some times of day:
+
+    points 8      # how many time points the controller can store
+    limit 120     # the most that the colors may add up to, in percent
+
+    color blue
+      07:00 0
+      10:00 80 smooth    # ease into this level, in place of a straight fade
+      17:00 80
+      20:00 0
+
+    color moon           # times go once round the clock, and may cross midnight
+      22:00 0
+      00:00 1.5
+      02:00 0
+
+Levels are percentages with at most one decimal, and 0 means dark. A color's last level fades into
+its first. Where your colors add up to more than the limit, they're dimmed in proportion. This page
+calls the result the dimmed design.
+
+## Packing it
+
+Build the program, which needs a C compiler, and give it a DESIGN to read and a SCHEDULE to write. These
+commands, run in the project's folder, pack the five colors of examples/reef.txt:
+
+    stet build
     tmp/main examples/reef.txt tmp/reef.bin
 
-That prints the chosen points, and then:
+If you move tmp/main, keep tmp/main.foreign beside it. The run writes tmp/reef.bin for the controller, and
+prints a summary, which lists the chosen points and then compares the two packers:
 
                                   old packer  new packer
     worst error                        13.8%        3.9%
@@ -31,21 +59,50 @@ Another follows if the stretch peaks more than 10% of full power above the peak 
 
     The color blue reaches 100.0%, above its 80.0%, from 08:01 to 18:59. It needs more points.
 
-To get every minute of your design and of both playbacks as CSV, in place of that summary:
+Add `--minutes` to get every minute of your design and of both playbacks as CSV, in place of the summary
+and its warnings:
 
     tmp/main examples/reef.txt tmp/reef.bin --minutes > tmp/minutes.csv
 
-If SCHEDULE is an ordinary file, or a link to one, it's only replaced if it's empty or begins with
-`RL`, as a schedule does. Otherwise it's left as it is, and no report is printed.
+## What to expect
 
-It exits with 1 for a mistake in the design; 2 for wrong arguments, a design that can't be read or a
-SCHEDULE or week's file that's refused; 3 if it can't read such a file or can't write; and 4 if a
-schedule fails its playback, which would be a bug.
+A day that the controller can store just as you wrote it is played exactly. So is a color with one
+level all day, if the design is never over its limit. Otherwise that color is lit whenever the dimmed
+design has it lit, and stays between its lowest dimmed level and the one that you wrote.
+
+A moon of 1% to 10%, up while the other colors are dark, reaches at least half its peak whenever the rest
+of the day can spare three points and stay within 10%. NOTES.md has the exact rule, and its limits.
+
+A flash is light of one color that peaks above 10% and lasts at most 15 minutes, between dark minutes.
+Flashes are dropped, with a warning, if they'd put the rest of the day more than 10% out, and further
+out than it is without them, or put other light off or below half its peak. A spike on a color that's
+already lit is no flash, so it can still take points from the rest of the day.
+
+No light that your limit allows stays off while three points go unused, even at 0.1%, unless the rules for
+moons and flashes call for that.
+
+The new packer's error can be larger than the old one's when points are scarce, since it spends some
+on keeping the dark, the moon and other dim light, which the old one doesn't. A design like the example
+packs in under a second, and one with 255 colors and one point takes a minute or two. If a moon is
+hard to keep, the search is run again: once more for one moon, and up to 31 times more for five. If
+flashes have to be dropped, all that is repeated to find how many fit: a few times for a few flashes,
+and about 30 times for the thousands in slow/storm.sh, which takes two minutes.
+
+## Limits to know of
+
+- A burst of light that lasts over 15 minutes can cost you the rest of the day, with a warning.
+- A level that the full schedule stores below your `--floor` stays there in every week, with no warning.
+- Any file that begins with `RL` can be replaced, even if it's no schedule.
+- Faint light that peaks before dawn counts as night light, and isn't dimmed in the weeks for new corals.
+- A glow, or a second moon color that's up with the first, takes away the promise that the moon comes on.
+- Several moons with a storm of flashes can take minutes to pack.
+- A design that's missing a color's last 0 lights the night, since the last level fades into the first.
+- More points sometimes give a worse schedule.
 
 ## New corals
 
-To raise the light over some weeks, give the first week's share, from 10 to 99, and the number of
-weeks, from 1 to 52. Both are whole numbers, and neither option works without the other.
+A ramp raises the light over some weeks. To make one, give the first week's share, from 10 to 99, and the
+number of weeks, from 1 to 52. Both are whole numbers, and neither option works without the other.
 
     tmp/main examples/reef.txt tmp/reef.bin --acclimate 50 --weeks 4
 
@@ -77,6 +134,11 @@ Night light stays as it is, 0 stays 0, and a fade to or from 0 still passes thro
 SCHEDULE and the summary above the weeks don't change. The weeks' figures are those of their files, and
 `worst error` is still measured from the design without the floor, so it shows what the floor adds.
 
+## Refusals and exit codes
+
+Your design is never overwritten. If SCHEDULE is an ordinary file, or a link to one, it's only replaced if
+it's empty or begins with `RL`, as a schedule does. Otherwise it's left as it is, and no report is printed.
+
 Each week's file gets the checks that SCHEDULE gets, and if any is refused, none is written. If a write
 fails, the weeks before it are new and the other files are old, so run it again before you load any.
 
@@ -84,46 +146,9 @@ A ramp is also refused if a later week's file, up to week 52, is an ordinary fil
 begins with `RL`. It's left from an earlier run, and may be too bright, so remove it and run again. Other
 files there are ignored. A run without `--weeks` doesn't look, so any old weeks stay beside its SCHEDULE.
 
-## A design
-
-    points 8      # how many time points the controller can store
-    limit 120     # the most that the colors may add up to, in percent
-
-    color blue
-      07:00 0
-      10:00 80 smooth    # ease into this level, in place of a straight fade
-      17:00 80
-      20:00 0
-
-    color moon           # times go once round the clock, and may cross midnight
-      22:00 0
-      00:00 1.5
-      02:00 0
-
-Levels are percentages with at most one decimal, and 0 means dark. A color's last level fades into
-its first. Where your colors add up to more than the limit, they're dimmed in proportion.
-
-A day that the controller can store just as you wrote it is played exactly. So is a color with one
-level all day, if the design is never over its limit. Otherwise that color is lit whenever the dimmed
-design has it lit, and stays between its lowest dimmed level and the one that you wrote.
-
-A moon of 1% to 10%, up while the other colors are dark, reaches at least half its peak whenever the rest
-of the day can spare three points and stay within 10%. NOTES.md has the exact rule, and its limits.
-
-A flash is light of one color that peaks above 10% and lasts at most 15 minutes, between dark minutes.
-Flashes are dropped, with a warning, if they'd put the rest of the day more than 10% out, and further
-out than it is without them, or put other light off or below half its peak. A spike on a color that's
-already lit is no flash, so it can still take points from the rest of the day.
-
-No light that your limit allows stays off while three points go unused, even at 0.1%, unless the rules for
-moons and flashes call for that.
-
-The new packer's error can be larger than the old one's when points are scarce, since it spends some
-on keeping the dark, the moon and other dim light, which the old one doesn't. A design like the example
-packs in under a second, and one with 255 colors and one point takes a minute or two. If a moon is
-hard to keep, the search is run again: once more for one moon, and up to 31 times more for five. If
-flashes have to be dropped, all that is repeated to find how many fit: a few times for a few flashes,
-and about 30 times for the thousands in slow/storm.sh, which takes two minutes.
+The program exits with 1 for a mistake in the design; 2 for wrong arguments, a design that can't be read
+or a SCHEDULE or week's file that's refused; 3 if it can't read such a file or can't write; and 4 if a
+schedule fails its playback, which would be a bug.
 
 ## What's proved, checked and tested
 
@@ -156,35 +181,37 @@ them rightly is only tested, and so is how closely the schedule follows your des
   replaced if it was empty or began with `RL` when it was looked at.
 - A ramp is only saved once each later week's file, up to week 52, has been looked at, and none was found
   to be an ordinary file that begins with `RL`. That a failed look stops the run is only tested.
- and exits with 0 has saved every schedule and printed a report.
+- A run that accepts its arguments and exits with 0 has saved every schedule and printed a report.
 
 **Proved of the report**
-- It's made from the C reader's playback of the bytes that were saved, and of what the old packer made
-  of the same design, points and limit.
+- The report is made from the C reader's playback of the bytes that were saved, and of what the old packer
+  made of the same design, points and limit.
 - Each packer's `worst error` is its largest in any color and minute, and happens in the color and
   minute that are named. That doesn't cover `worst error, apart from dimming`, or the table of weeks.
 
-**Checked on every run,** for the full schedule and each week, by playing the very bytes that will be
-saved through the C reader: the reader accepts them, there aren't too many points, darkness is dark, no
-minute is over the limit, and every minute, midnight included, is the fade that was planned. The proofs
-about midnight and the order of the weeks rest on that last check. That a schedule passes is only tested.
+**Checked on every run**
+
+The very bytes that will be saved, for the full schedule and each week, are played through the C reader.
+The run stops unless the reader accepts them, there aren't too many points, darkness is dark, no minute is
+over the limit, and every minute, midnight included, is the fade that was planned. The proofs about
+midnight and the order of the weeks rest on that last check. That a schedule passes is only tested.
 
 **Only tested**
-- Reading the design's points, limit, names, times and levels, and a fade's exact shape.
-- That the weeks get the shares that your options ask for, how their files are named, and finding night
-  light.
-- The C code, the rest of the summary with its warnings and layout, the weeks' figures, and the CSV. For
-  drawn designs, the curves and every byte of both reports are compared with a plain model's.
-- That a floor doesn't change the summary above the weeks.
-- The messages and exit codes of a run that fails, that an old schedule is replaced, and that a run is
-  refused if a link makes two of its files one.
-- That a crash leaves each file whole, old or new, and that the weeks are written in order, before
-  SCHEDULE.
-- That a day which fits is played exactly, and that a moon gets its three points.
-- That a flash doesn't cost the rest of the day.
-- That light which doesn't fit doesn't put out the rest, that three spare points turn on light that's off,
-  and that no point is spent on nothing.
-- How closely the search follows the curves. The example has to stay within 3.9%, and twelve fixed
+- The design's points, limit, names, times and levels are read rightly, and each fade has its exact shape.
+- The weeks get the shares that your options ask for, their files have the right names, and night light
+  is found rightly.
+- The C code works, and the rest of the summary with its warnings and layout, the weeks' figures and the
+  CSV are right. For randomly drawn designs, the curves and every byte of both reports are compared with a
+  plain model's.
+- A floor doesn't change the summary above the weeks.
+- A run that fails has the right message and exit code, an old schedule is replaced, and a run is refused
+  if a link makes two of its files one.
+- A crash leaves each file whole, old or new, and the weeks are written in order, before SCHEDULE.
+- A day that fits is played exactly, and a moon gets its three points.
+- A flash doesn't cost the rest of the day.
+- Light that doesn't fit doesn't put out the rest, three spare points turn on light that's off, and no
+  point is spent on nothing.
+- The search follows the curves closely. The example has to stay within 3.9%, and twelve fixed
   days within about 2% of today's average errors. A drawn design may be at most an eighth and 1% worse
   than a plain packer's best with as many points, before any flashes are dropped, unless it has a moon
   and is within 10%. The search finds a good schedule, but not always the best one.
