@@ -43,10 +43,10 @@ test "it writes the schedule, and compares both packers" with scenarios {
   })
 }
 
-fn expect_report(text: Str, expected: Str) {
+fn expect_report(text: Str, expected: Str, options: Str = "") {
   with_tool(() => {
     write_file("design", text)
-    expect run_command("design out") == CommandResult { stdout: expected }
+    expect run_command("design out {options}") == CommandResult { stdout: expected }
   })
 }
 
@@ -238,7 +238,7 @@ test "it says when a color barely comes on" with scenarios {
   expect_report(text, expected)
 }
 
-test "both kinds of warning go in the order of the colors" with scenarios {
+test "warnings go in the order of the colors, whatever their kind" with scenarios {
   text = """
     points 6
     limit 300
@@ -712,10 +712,7 @@ test "any file is replaced if it's empty or begins with RL, and otherwise left" 
 
 test "a file that can be written but not read is left" with scenarios {
   with_tool(() => {
-    scenarios.main_host().edit_disk(disk => {
-      with Fs, Disk, FileInfo, FileControl = edit disk { file_details.chmod("out", 0o200) }
-    })
-
+    set_mode("out", 0o200)
     expect run_command("triangle out")
       == CommandResult { exit_code: 3, stderr: "reefpack: \"out\": access is denied\n" }
     expect read_file("out") == yesterday
@@ -774,14 +771,16 @@ test "it writes a file for each week, and the same SCHEDULE as without them" wit
   })
 }
 
-fn expect_ramp_report(text: Str, expected: Str, acclimate: Int, weeks: Int, options: Str = "") {
+test "a ramp replaces an empty file, and leaves notes in the next week's place" with scenarios {
+  weeks = each(1..=4)
+  options = "--acclimate 50 --weeks {weeks} {each("", "--floor 5")}"
   with_tool(() => {
-    write_file("reef.txt", text)
-    write_file("reef.bin.week1", "")
-    write_file("reef.bin.week{weeks + 1}", "notes on a later week\n")
-    expect run_command("reef.txt reef.bin --acclimate {acclimate} --weeks {weeks} {options}")
-      == CommandResult { stdout: expected }
-    expect read_file("reef.bin.week{weeks + 1}") == "notes on a later week\n"
+    write_file("new.week1", "")
+    write_file("new.week{weeks + 1}", "notes on a later week\n")
+    stdout = run_command("triangle clean {options}").stdout
+    expect run_command("triangle new {options}") == CommandResult { stdout }
+    expect saved_at("new.week1") == saved_at("clean.week1")
+    expect read_file("new.week{weeks + 1}") == "notes on a later week\n"
   })
 }
 
@@ -811,7 +810,7 @@ test "each week has a row, and then the full schedule has" with scenarios {
     full   100%       100.0%   120.0%         0.0%
 
     """
-  expect_ramp_report(two_colors, expected, acclimate: 50, weeks: 4)
+  expect_report(two_colors, expected, "--acclimate 50 --weeks 4")
 }
 
 test "moons and a steady glow aren't dimmed, but a faint red at noon is" with scenarios {
@@ -865,7 +864,7 @@ test "moons and a steady glow aren't dimmed, but a faint red at noon is" with sc
     full   100%       100.0%    88.5%         0.0%
 
     """
-  expect_ramp_report(text, expected, acclimate: 40, weeks: 3)
+  expect_report(text, expected, "--acclimate 40 --weeks 3")
 }
 
 test "a faint color stays lit in the first week" with scenarios {
@@ -903,7 +902,7 @@ test "a faint color stays lit in the first week" with scenarios {
     full   100%       100.0%    60.6%         0.0%
 
     """
-  expect_ramp_report(text, expected, acclimate: 10, weeks: 2)
+  expect_report(text, expected, "--acclimate 10 --weeks 2")
 }
 
 test "the weeks follow the warnings, and are measured from the dimmed design" with scenarios {
@@ -953,7 +952,7 @@ test "the weeks follow the warnings, and are measured from the dimmed design" wi
     full   100%        99.2%    90.0%         2.0%
 
     """
-  expect_ramp_report(text, expected, acclimate: 60, weeks: 2)
+  expect_report(text, expected, "--acclimate 60 --weeks 2")
 }
 
 test "a dark design has no daily light" with scenarios {
@@ -982,7 +981,7 @@ test "a dark design has no daily light" with scenarios {
     full   100%            -     0.0%         0.0%
 
     """
-  expect_ramp_report(text, expected, acclimate: 99, weeks: 1)
+  expect_report(text, expected, "--acclimate 99 --weeks 1")
 }
 
 test "--minutes ends each row with the weeks" with scenarios {
@@ -1036,7 +1035,7 @@ test "a floor holds a faint color up, and the error shows what it adds" with sce
     full   100%       100.0%    88.0%         0.0%
 
     """
-  expect_ramp_report(faint_red, expected, acclimate: 30, weeks: 4, options: "--floor 5")
+  expect_report(faint_red, expected, "--acclimate 30 --weeks 4 --floor 5")
 }
 
 test "a floor leaves the moon below it" with scenarios {
@@ -1085,7 +1084,7 @@ test "a floor leaves the moon below it" with scenarios {
     full   100%       100.0%    86.0%         0.0%
 
     """
-  expect_ramp_report(text, expected, acclimate: 20, weeks: 3, options: "--floor 4.5")
+  expect_report(text, expected, "--acclimate 20 --weeks 3 --floor 4.5")
 }
 
 test "the highest floor raises bright colors too" with scenarios {
@@ -1126,7 +1125,7 @@ test "the highest floor raises bright colors too" with scenarios {
     full   100%       100.0%   120.0%         0.0%
 
     """
-  expect_ramp_report(text, expected, acclimate: 10, weeks: 2, options: "--floor 20")
+  expect_report(text, expected, "--acclimate 10 --weeks 2 --floor 20")
 }
 
 test "the lowest floor is the same as none" with scenarios {
@@ -1156,7 +1155,7 @@ test "the lowest floor is the same as none" with scenarios {
 
     """
   options = each("--floor 0.1", "")
-  expect_ramp_report(faint_red, expected, acclimate: 30, weeks: 4, options: options)
+  expect_report(faint_red, expected, "--acclimate 30 --weeks 4 {options}")
 }
 
 test "a floor is stored in the weeks, but never above the full schedule, which stays as it was"
@@ -1301,6 +1300,12 @@ test "a design that's named like a week's file is read like any other" with scen
   })
 }
 
+fn set_mode(name: Path, mode: Int) {
+  scenarios.main_host().edit_disk(disk => {
+    with Fs, Disk, FileInfo, FileControl = edit disk { file_details.chmod(name, mode) }
+  })
+}
+
 fn link(name: Path, to: Path) {
   scenarios.main_host().edit_disk(disk => {
     with Fs, Disk, FileInfo, FileControl = edit disk { file_details.make_symlink(to, name) }
@@ -1440,9 +1445,7 @@ fn Stray.put(self, name: Str) {
     :link_to_schedule => link(path, to: "out")
     :unreadable => {
       write_file(name, "notes")
-      scenarios.main_host().edit_disk(disk => {
-        with Fs, Disk, FileInfo, FileControl = edit disk { file_details.chmod(path, 0o200) }
-      })
+      set_mode(path, 0o200)
     }
     :text(letters) => write_file(name, letters.map(letter => letter.byte))
     :folder => write_file("{name}/inside", yesterday)
@@ -1500,10 +1503,7 @@ test "a leftover week is reported after every other refusal" with scenarios {
 test "a failed write stops the run, after the earlier weeks and before SCHEDULE" with scenarios {
   with_tool(() => {
     write_file("out.week2", yesterday)
-    scenarios.main_host().edit_disk(disk => {
-      with Fs, Disk, FileInfo, FileControl = edit disk { file_details.chmod("out.week2", 0o400) }
-    })
-
+    set_mode("out.week2", 0o400)
     expect run_command("triangle out --acclimate 50 --weeks 3")
       == CommandResult { exit_code: 3, stderr: "reefpack: \"./out.week2\": access is denied\n" }
     expect legacy.play(saved_at("out.week1"))[0][720] == 450
