@@ -8,633 +8,33 @@ import ./model { Sketch }
 import ./model_ramp
 import ./model_report
 
-const triangle = "points 3\nlimit 100\ncolor blue\n07:00 0\n12:00 90\n19:00 0\n"
+pub const triangle = "points 3\nlimit 100\ncolor blue\n07:00 0\n12:00 90\n19:00 0\n"
 const steady = "points 1\nlimit 90\ncolor blue\n12:00 100\ncolor white\n12:00 50\n"
 const yesterday = "RL, and the rest of yesterday's schedule"
 
-fn with_tool(scene: fn()) {
+pub fn with_tool(scene: fn()) {
   files: List<(Str, [u8])> = [("triangle", triangle), ("steady", steady), ("out", yesterday)]
   scenarios.run(main, autostart: false, files: files, scene)
 }
 
-test "it writes the schedule, and compares both packers" with scenarios {
-  with_tool(() => {
-    expected = """
-      The schedule uses 3 of 3 points, in 18 bytes.
-
-      time    blue
-      07:00   0.0%
-      12:00  90.0%
-      19:00   0.0%
-
-                                    old packer  new packer
-      worst error                        61.8%        0.0%
-        in                                blue           -
-        at                               12:00           -
-      mean error                        16.91%       0.00%
-      minutes of light in darkness         717           0
-      highest combined brightness        38.5%       90.0%
-
-      """
-    expect run_command("triangle out") == CommandResult { stdout: expected }
-
-    saved = read_file_bytes("out") else panic("it was written")
-    expect legacy.play(saved) == design.parse(triangle).curves
-  })
-}
-
-fn expect_report(text: Str, expected: Str, options: Str = "") {
+pub fn expect_report(text: Str, expected: Str, options: Str = "") {
   with_tool(() => {
     write_file("design", text)
     expect run_command("design out {options}") == CommandResult { stdout: expected }
   })
 }
 
-test "three times survive three points" with scenarios {
-  expected = """
-    The schedule uses 3 of 3 points, in 18 bytes.
+pub fn saved_at(name: Str) -> List<u8> { read_file_bytes("./{name}") else panic("it was written") }
 
-    time    blue
-    06:30   0.0%
-    12:30  10.0%
-    20:00   0.0%
-
-                                  old packer  new packer
-    worst error                         6.0%        0.0%
-      in                                blue           -
-      at                               12:30           -
-    mean error                         1.75%       0.00%
-    minutes of light in darkness         609           0
-    highest combined brightness         5.3%       10.0%
-
-    """
-  expect_report("points 3\nlimit 300\ncolor blue\n06:30 0\n12:30 10\n20:00 0\n", expected)
-}
-
-test "two colors that share three times survive three points" with scenarios {
-  expected = """
-    The schedule uses 3 of 3 points, in 24 bytes.
-
-    time    blue  white
-    06:30   0.0%   0.0%
-    12:30  15.0%  10.0%
-    19:00   0.0%   0.0%
-
-                                  old packer  new packer
-    worst error                         9.5%        0.0%
-      in                                blue           -
-      at                               12:28           -
-    mean error                         2.31%       0.00%
-    minutes of light in darkness         678           0
-    highest combined brightness        11.5%       25.0%
-
-    """
-  expect_report(
-    "points 3\nlimit 300\ncolor blue\n06:30 0\n12:30 15\n19:00 0\n"
-      + "color white\n06:30 0\n12:30 10\n19:00 0\n",
-    expected,
-  )
-}
-
-test "five times survive five points" with scenarios {
-  expected = """
-    The schedule uses 5 of 5 points, in 26 bytes.
-
-    time    blue
-    07:00   0.0%
-    08:00  10.0%
-    14:00  20.0%
-    18:30  10.0%
-    20:30   0.0%
-
-                                  old packer  new packer
-    worst error                         5.7%        0.0%
-      in                                blue           -
-      at                               06:59           -
-    mean error                         1.20%       0.00%
-    minutes of light in darkness         337           0
-    highest combined brightness        19.1%       20.0%
-
-    """
-  expect_report(
-    "points 5\nlimit 300\ncolor blue\n07:00 0\n08:00 10\n14:00 20\n18:30 10\n20:30 0\n",
-    expected,
-  )
-}
-
-test "colors that cross over are stored as written" with scenarios {
-  expected = """
-    The schedule uses 3 of 3 points, in 24 bytes.
-
-    time    blue  violet
-    07:00  30.0%    0.0%
-    09:30  25.0%    2.0%
-    19:00   0.0%   20.0%
-
-                                  old packer  new packer
-    worst error                         9.5%        0.0%
-      in                                blue           -
-      at                               18:58           -
-    mean error                         2.04%       0.00%
-    minutes of light in darkness          16           0
-    highest combined brightness        28.8%       30.0%
-
-    """
-  expect_report(
-    "points 3\nlimit 100\ncolor blue\n07:00 30\n09:30 25\n19:00 0\n"
-      + "color violet\n07:00 0\n09:30 2\n19:00 20\n",
-    expected,
-  )
-}
-
-test "a day that just reaches its limit is stored as written" with scenarios {
-  expected = """
-    The schedule uses 2 of 2 points, in 18 bytes.
-
-    time   blue  moon
-    02:30  5.0%  2.0%
-    12:30  0.0%  0.0%
-
-                                  old packer  new packer
-    worst error                         1.8%        0.0%
-      in                                blue           -
-      at                               02:30           -
-    mean error                         0.37%       0.00%
-    minutes of light in darkness          71           0
-    highest combined brightness         5.7%        7.0%
-
-    """
-  expect_report(
-    "points 2\nlimit 7\ncolor blue\n02:30 5\n12:30 0\ncolor moon\n02:30 2\n12:30 0\n",
-    expected,
-  )
-}
-
-test "--minutes prints both playbacks" with scenarios {
-  with_tool(() => {
-    lines = run_command("triangle out --minutes").stdout.lines().map(line => "{line}")
-    expect lines.size == 1441
-    expect lines[0]
-      == "time,wanted blue,old blue,new blue,combined wanted,combined old,combined new"
-    expect lines[721] == "12:00,90.0,28.2,90.0,90.0,28.2,90.0"
-    expect run_command("steady out --minutes").stdout
-      .ends_with("\n23:59,100.0,60.0,60.0,50.0,30.0,30.0,150.0,90.0,90.0\n")
+fn link(name: Path, to: Path) {
+  scenarios.main_host().edit_disk(disk => {
+    with Fs, Disk, FileInfo, FileControl = edit disk { file_details.make_symlink(to, name) }
   })
 }
 
-test "it says when the design was dimmed, and counts that as error" with scenarios {
-  with_tool(() => {
-    lines = run_command("steady out").stdout.lines().map(line => line.words().list().join(" "))
-    expect lines.has("worst error 40.0% 40.0%")
-    expect lines.has("worst error, apart from dimming 0.0% 0.0%")
-    expect lines.has("The design asks for up to 150.0%, so it's dimmed to 90.0%.")
-  })
-}
-
-test "it says when a color is lost" with scenarios {
-  with_tool(() => {
-    write_file("tight", triangle.replace("points 3", "points 2"))
-    expect run_command("tight out").stdout.contains("The color blue stays off from 07:01 to 18:59.")
-  })
-}
-
-test "it says when a color barely comes on" with scenarios {
-  text = """
-    points 6
-    limit 300
-    color blue
-    07:00 0
-    08:00 60
-    20:00 60
-    21:00 0
-    color white
-    09:00 0
-    10:00 30
-    18:00 30
-    19:00 0
-    """
-  expected = """
-    The schedule uses 6 of 6 points, in 42 bytes.
-
-    time    blue  white
-    07:00   0.0%   0.0%
-    08:00  59.8%   0.0%
-    08:07  59.4%   0.0%
-    13:27  61.6%   0.6%
-    20:06  57.4%   0.0%
-    20:58   0.0%   0.0%
-
-                                  old packer  new packer
-    worst error                        45.0%       29.9%
-      in                                blue       white
-      at                               07:00       17:54
-    mean error                         4.79%       5.82%
-    minutes of light in darkness         480           0
-    highest combined brightness        90.0%       62.2%
-
-    The color white peaks at 0.6%, not 30.0%, from 09:01 to 18:59. It needs more points.
-
-    """
-  expect_report(text, expected)
-}
-
-test "warnings go in the order of the colors, whatever their kind" with scenarios {
-  text = """
-    points 6
-    limit 300
-    color blue
-    08:00 0
-    09:00 60
-    18:00 60
-    19:00 0
-    color white
-    10:00 0
-    11:00 30
-    16:00 30
-    17:00 0
-    color red
-    11:00 0
-    12:00 20
-    16:00 20
-    17:00 0
-    """
-  expected = """
-    The schedule uses 6 of 6 points, in 54 bytes.
-
-    time    blue  white   red
-    08:00   0.0%   0.0%  0.0%
-    08:59  59.4%   0.0%  0.0%
-    09:01  59.5%   0.0%  0.0%
-    13:05  64.8%   0.4%  0.0%
-    18:17  52.3%   0.0%  0.0%
-    18:54   0.0%   0.0%  0.0%
-
-                                  old packer  new packer
-    worst error                        45.0%       29.9%
-      in                                blue       white
-      at                               09:00       11:00
-    mean error                         3.75%       4.26%
-    minutes of light in darkness         360           0
-    highest combined brightness       110.0%       65.2%
-
-    The color white peaks at 0.4%, not 30.0%, from 10:01 to 16:59. It needs more points.
-
-    The color red stays off from 11:01 to 16:59. It needs more points, or a higher limit.
-
-    """
-  expect_report(text, expected)
-}
-
-test "it says when a color loses most of its light, and then that it's too bright" with scenarios {
-  text = """
-    points 4
-    limit 200
-    color blue
-    08:00 0
-    08:10 30
-    18:50 30
-    19:00 0
-    color white
-    12:00 0
-    12:10 90
-    14:00 90
-    14:10 0
-    """
-  expected = """
-    The schedule uses 4 of 4 points, in 30 bytes.
-
-    time    blue  white
-    12:00   0.0%   0.0%
-    12:07  40.6%  80.4%
-    14:03  40.6%  79.9%
-    14:10   0.0%   0.0%
-
-                                  old packer  new packer
-    worst error                        90.0%       30.0%
-      in                               white        blue
-      at                               12:10       08:10
-    mean error                         6.13%       6.34%
-    minutes of light in darkness         418           0
-    highest combined brightness        30.0%      121.0%
-
-    The color blue gets 25.6% of its light, from 08:01 to 18:59. It needs more points.
-
-    The color blue reaches 40.6%, above its 30.0%, from 08:01 to 18:59. It needs more points.
-
-    """
-  expect_report(text, expected)
-}
-
-test "it says when a color is driven far above its design" with scenarios {
-  text = """
-    points 5
-    limit 200
-    color blue
-    08:00 0
-    10:00 80
-    17:00 80
-    19:00 0
-    color white
-    08:00 0
-    10:00 1
-    12:00 1
-    12:01 90
-    12:02 1
-    17:00 1
-    19:00 0
-    """
-  expected = """
-    The schedule uses 5 of 5 points, in 36 bytes.
-
-    time     blue  white
-    08:00    0.0%   0.0%
-    11:44  100.0%   0.0%
-    12:01   66.8%  36.9%
-    13:12  100.0%   0.0%
-    19:00    0.0%   0.0%
-
-                                  old packer  new packer
-    worst error                        89.1%       53.1%
-      in                               white       white
-      at                               12:01       12:01
-    mean error                         4.99%       4.38%
-    minutes of light in darkness         215           0
-    highest combined brightness        81.0%      103.7%
-
-    The color blue reaches 100.0%, above its 80.0%, from 08:01 to 18:59. It needs more points.
-
-    The color white peaks at 36.9%, not 90.0%, from 08:12 to 18:48. It needs more points.
-
-    """
-  expect_report(text, expected)
-}
-
-test "exactly 10% above the design gets no warning" with scenarios {
-  text = """
-    points 4
-    limit 200
-    color blue
-    08:00 0
-    08:10 27.1
-    18:50 27.1
-    19:00 0
-    color white
-    12:00 0
-    12:10 90
-    14:00 90
-    14:10 0
-    """
-  expected = """
-    The schedule uses 4 of 4 points, in 30 bytes.
-
-    time    blue  white
-    12:00   0.0%   0.0%
-    12:08  36.8%  85.0%
-    14:03  37.1%  79.2%
-    14:10   0.0%   0.0%
-
-                                  old packer  new packer
-    worst error                        90.0%       27.1%
-      in                               white        blue
-      at                               12:10       08:10
-    mean error                         5.90%       5.70%
-    minutes of light in darkness         418           0
-    highest combined brightness        27.1%      121.8%
-
-    The color blue gets 25.6% of its light, from 08:01 to 18:59. It needs more points.
-
-    """
-  expect_report(text, expected)
-}
-
-test "a color's share of its light is measured from the dimmed design" with scenarios {
-  text = """
-    points 4
-    limit 100
-    color blue
-    08:00 0
-    10:00 80
-    17:00 80
-    19:00 0
-    color white
-    09:00 0
-    11:00 60
-    16:00 60
-    18:00 0
-    """
-  expected = """
-    The schedule uses 4 of 4 points, in 30 bytes.
-
-    time    blue  white
-    08:19   0.0%   0.0%
-    08:59  57.1%   0.0%
-    17:29  65.1%  34.9%
-    18:00   0.0%   0.0%
-
-                                     old packer  new packer
-    worst error                           45.8%       51.8%
-      in                                  white       white
-      at                                  16:00       11:00
-    mean error                           13.23%       9.68%
-    minutes of light in darkness            480           0
-    highest combined brightness           99.9%      100.0%
-    worst error, apart from dimming       37.4%       40.0%
-
-    The design asks for up to 140.0%, so it's dimmed to 100.0%.
-
-    The color white gets 49.8% of its light, from 09:01 to 17:59. It needs more points.
-
-    """
-  expect_report(text, expected)
-}
-
-test "a steady night light of 0.1% is on all day" with scenarios {
-  text = """
-    points 3
-    limit 300
-    color blue
-    08:00 0
-    14:00 80 smooth
-    20:00 0 smooth
-    color night
-    00:00 0.1
-    """
-  expected = """
-    The schedule uses 3 of 3 points, in 24 bytes.
-
-    time    blue  night
-    08:26   0.0%   0.1%
-    14:00  86.2%   0.1%
-    19:34   0.0%   0.1%
-
-                                  old packer  new packer
-    worst error                        37.8%        6.2%
-      in                                blue        blue
-      at                               13:16       14:00
-    mean error                         6.12%       0.64%
-    minutes of light in darkness         254           0
-    highest combined brightness        59.3%       86.3%
-
-    """
-  expect_report(text, expected)
-}
-
-test "a moon of 0.1% gets the points that are left over" with scenarios {
-  text = """
-    points {each(48, 59)}
-    limit 200
-    color blue
-    08:00 0
-    10:00 80 smooth
-    17:00 80
-    19:00 0 smooth
-    color moon
-    22:00 0
-    22:01 0.1
-    04:00 0.1
-    04:01 0
-    """
-  with_tool(() => {
-    write_file("design", text)
-    ran = run_command("design out")
-    expect ran.exit_code == 0 and not ran.stdout.contains("The color")
-    expect ran.stdout.lines()
-      .any(line => line.starts_with("worst error") and line.ends_with(" 0.1%"))
-  })
-}
-
-test "a flash at night doesn't put out the day" with scenarios {
-  text = """
-    points 5
-    limit 300
-    color blue
-    08:00 0
-    09:00 80
-    19:00 80
-    20:00 0
-    color white
-    22:00 0
-    22:01 90
-    22:02 0
-    """
-  expected = """
-    The schedule uses 4 of 5 points, in 30 bytes.
-
-    time    blue  white
-    08:00   0.0%   0.0%
-    09:00  80.0%   0.0%
-    19:00  80.0%   0.0%
-    20:00   0.0%   0.0%
-
-                                  old packer  new packer
-    worst error                        90.0%       90.0%
-      in                               white       white
-      at                               22:01       22:01
-    mean error                         5.79%       0.03%
-    minutes of light in darkness         432           0
-    highest combined brightness        80.0%       80.0%
-
-    The color white stays off from 22:01 to 22:01. It needs more points, or a higher limit.
-
-    """
-  expect_report(text, expected)
-}
-
-test "a flash by day doesn't bend the day" with scenarios {
-  text = """
-    points 6
-    limit 300
-    color blue
-    08:00 0
-    09:00 60
-    19:00 60
-    20:00 0
-    color white
-    15:00 0
-    15:01 90
-    15:02 0
-    """
-  expected = """
-    The schedule uses 4 of 6 points, in 30 bytes.
-
-    time    blue  white
-    08:00   0.0%   0.0%
-    09:00  60.0%   0.0%
-    19:00  60.0%   0.0%
-    20:00   0.0%   0.0%
-
-                                  old packer  new packer
-    worst error                        90.0%       90.0%
-      in                               white       white
-      at                               15:01       15:01
-    mean error                         3.79%       0.03%
-    minutes of light in darkness           0           0
-    highest combined brightness        60.0%       60.0%
-
-    The color white stays off from 15:01 to 15:01. It needs more points, or a higher limit.
-
-    """
-  expect_report(text, expected)
-}
-
-test "the brighter flash gets the three points that are left" with scenarios {
-  text = """
-    points 8
-    limit 300
-    color blue
-    08:00 0
-    09:00 60
-    19:00 60
-    20:00 0
-    color white
-    21:00 0
-    21:01 70
-    21:02 0
-    21:20 0
-    21:21 90
-    21:22 0
-    """
-  expected = """
-    The schedule uses 7 of 8 points, in 48 bytes.
-
-    time    blue  white
-    08:00   0.0%   0.0%
-    09:00  60.0%   0.0%
-    19:00  60.0%   0.0%
-    20:00   0.0%   0.0%
-    21:20   0.0%   0.0%
-    21:21   0.0%  90.0%
-    21:22   0.0%   0.0%
-
-                                  old packer  new packer
-    worst error                        90.0%       70.0%
-      in                               white       white
-      at                               21:21       21:01
-    mean error                         1.93%       0.02%
-    minutes of light in darkness         180           0
-    highest combined brightness        60.0%       90.0%
-
-    The color white stays off from 21:01 to 21:01. It needs more points, or a higher limit.
-
-    """
-  expect_report(text, expected)
-}
-
-test "any design's report is the model's, for the schedule that was saved" (
-  sketch: Sketch,
-  by_minute: Bool,
-) with scenarios {
-  set_time_limit(120s)
-  with_tool(() => {
-    write_file("design", sketch.text())
-    ran = run_command(if by_minute { "design out --minutes" } else { "design out" })
-    saved = read_file_bytes("out") else panic("it's always there")
-    expect ran.exit_code == 0 and ran.stderr == ""
-    if by_minute {
-      expect ran.stdout == model_report.minutes(sketch, saved)
-    } else {
-      expect ran.stdout == model_report.summary(sketch, saved)
-    }
+fn set_mode(name: Path, mode: Int) {
+  scenarios.main_host().edit_disk(disk => {
+    with Fs, Disk, FileInfo, FileControl = edit disk { file_details.chmod(name, mode) }
   })
 }
 
@@ -749,8 +149,6 @@ const two_colors = """
   18:00 30
   20:00 0
   """
-
-fn saved_at(name: Str) -> List<u8> { read_file_bytes("./{name}") else panic("it was written") }
 
 test "it writes a file for each week, and the same SCHEDULE as without them" with scenarios {
   with_tool(() => {
@@ -1297,18 +695,6 @@ test "a design that's named like a week's file is read like any other" with scen
       exit_code: 2,
       stderr: "reefpack: \"reef.bin.week1\": no such file or folder\n",
     }
-  })
-}
-
-fn set_mode(name: Path, mode: Int) {
-  scenarios.main_host().edit_disk(disk => {
-    with Fs, Disk, FileInfo, FileControl = edit disk { file_details.chmod(name, mode) }
-  })
-}
-
-fn link(name: Path, to: Path) {
-  scenarios.main_host().edit_disk(disk => {
-    with Fs, Disk, FileInfo, FileControl = edit disk { file_details.make_symlink(to, name) }
   })
 }
 
