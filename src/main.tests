@@ -4,13 +4,29 @@ import tasks
 import server/scenarios { CommandResult, check_all_or_nothing, check_concurrent }
 import server/scenarios { read_file, read_file_bytes, run_command, write_file }
 import ./legacy
-import ./model { Sketch }
 import ./model_ramp
-import ./model_report
 
 pub const triangle = "points 3\nlimit 100\ncolor blue\n07:00 0\n12:00 90\n19:00 0\n"
-const steady = "points 1\nlimit 90\ncolor blue\n12:00 100\ncolor white\n12:00 50\n"
-const yesterday = "RL, and the rest of yesterday's schedule"
+pub const steady = "points 1\nlimit 90\ncolor blue\n12:00 100\ncolor white\n12:00 50\n"
+pub const yesterday = "RL, and the rest of yesterday's schedule"
+
+pub const two_colors = """
+  points 4
+  limit 200
+  color blue
+  08:00 0
+  10:00 80
+  18:00 80
+  20:00 0
+  color white
+  08:00 0
+  10:00 40
+  18:00 30
+  20:00 0
+  """
+
+// The longest ramps are drawn in ramp.tests, and run by test/ramp.sh.
+pub type FewWeeks = Int where 1 <= it <= 5
 
 pub fn with_tool(scene: fn()) {
   files: List<(Str, [u8])> = [("triangle", triangle), ("steady", steady), ("out", yesterday)]
@@ -135,40 +151,6 @@ test "two runs at once act as if one ran after the other" with scenarios {
   with_tool(() => check_concurrent("triangle out", "steady out"))
 }
 
-const two_colors = """
-  points 4
-  limit 200
-  color blue
-  08:00 0
-  10:00 80
-  18:00 80
-  20:00 0
-  color white
-  08:00 0
-  10:00 40
-  18:00 30
-  20:00 0
-  """
-
-test "it writes a file for each week, and the same SCHEDULE as without them" with scenarios {
-  with_tool(() => {
-    write_file("reef.txt", two_colors)
-    write_file("out.week1", "")
-    write_file("out.week2", yesterday)
-    write_file("out.week5", steady)
-    expect run_command("reef.txt out --acclimate 50 --weeks 4").exit_code == 0
-    for index, (blue, white) in [(400, 150), (496, 186), (600, 225), (696, 261)] {
-      points = model_report.points_in(saved_at("out.week{index + 1}"))
-      expect points.map(point => point.minute) == [480, 600, 1080, 1200]
-      expect points[2].levels == [blue, white]
-    }
-
-    expect read_file("out.week5") == steady
-    expect run_command("reef.txt plain").exit_code == 0
-    expect saved_at("out") == saved_at("plain") and read_file("plain.week1") is none
-  })
-}
-
 test "a ramp replaces an empty file, and leaves notes in the next week's place" with scenarios {
   weeks = each(1..=4)
   options = "--acclimate 50 --weeks {weeks} {each("", "--floor 5")}"
@@ -179,490 +161,6 @@ test "a ramp replaces an empty file, and leaves notes in the next week's place" 
     expect run_command("triangle new {options}") == CommandResult { stdout }
     expect saved_at("new.week1") == saved_at("clean.week1")
     expect read_file("new.week{weeks + 1}") == "notes on a later week\n"
-  })
-}
-
-test "each week has a row, and then the full schedule has" with scenarios {
-  expected = """
-    The schedule uses 4 of 4 points, in 30 bytes.
-
-    time    blue  white
-    08:00   0.0%   0.0%
-    10:00  80.0%  40.0%
-    18:00  80.0%  30.0%
-    20:00   0.0%   0.0%
-
-                                  old packer  new packer
-    worst error                        53.3%        0.0%
-      in                                blue           -
-      at                               20:00           -
-    mean error                         7.10%       0.00%
-    minutes of light in darkness         360           0
-    highest combined brightness       117.5%      120.0%
-
-    week  share  daily light  highest  worst error
-    1       50%        49.9%    60.0%         0.0%
-    2       62%        61.9%    74.4%         0.1%
-    3       75%        74.9%    90.0%         0.1%
-    4       87%        86.9%   104.4%         0.1%
-    full   100%       100.0%   120.0%         0.0%
-
-    """
-  expect_report(two_colors, expected, "--acclimate 50 --weeks 4")
-}
-
-test "moons and a steady glow aren't dimmed, but a faint red at noon is" with scenarios {
-  text = """
-    points 7
-    limit 200
-    color blue
-    08:00 0
-    10:00 80
-    18:00 80
-    20:00 0
-    22:00 0
-    00:30 4
-    03:00 0
-    color red
-    08:00 0
-    10:00 8
-    18:00 8
-    20:00 0
-    color moon
-    22:00 0
-    00:30 2
-    03:00 0
-    color glow
-    00:00 0.5
-    """
-  expected = """
-    The schedule uses 7 of 7 points, in 76 bytes.
-
-    time    blue   red  moon  glow
-    00:30   4.0%  0.0%  2.0%  0.5%
-    03:00   0.0%  0.0%  0.0%  0.5%
-    08:00   0.0%  0.0%  0.0%  0.5%
-    10:00  80.0%  8.0%  0.0%  0.5%
-    18:00  80.0%  8.0%  0.0%  0.5%
-    20:00   0.0%  0.0%  0.0%  0.5%
-    22:00   0.0%  0.0%  0.0%  0.5%
-
-                                  old packer  new packer
-    worst error                        26.7%        0.0%
-      in                                blue           -
-      at                               08:00           -
-    mean error                         0.85%       0.00%
-    minutes of light in darkness         218           0
-    highest combined brightness        88.5%       88.5%
-
-    week  share  daily light  highest  worst error
-    1       40%        41.7%    35.7%         0.1%
-    2       60%        61.1%    53.3%         0.1%
-    3       80%        80.5%    70.9%         0.1%
-    full   100%       100.0%    88.5%         0.0%
-
-    """
-  expect_report(text, expected, "--acclimate 40 --weeks 3")
-}
-
-test "a faint color stays lit in the first week" with scenarios {
-  text = """
-    points 3
-    limit 100
-    color blue
-    07:00 0
-    13:00 60
-    19:00 0
-    color violet
-    07:00 0
-    13:00 0.6
-    19:00 0
-    """
-  expected = """
-    The schedule uses 3 of 3 points, in 24 bytes.
-
-    time    blue  violet
-    07:00   0.0%    0.0%
-    13:00  60.0%    0.6%
-    19:00   0.0%    0.0%
-
-                                  old packer  new packer
-    worst error                        37.5%        0.0%
-      in                                blue           -
-      at                               13:00           -
-    mean error                         5.45%       0.00%
-    minutes of light in darkness         774           0
-    highest combined brightness        30.3%       60.6%
-
-    week  share  daily light  highest  worst error
-    1       10%         9.7%     6.1%         0.1%
-    2       55%        54.7%    33.3%         0.1%
-    full   100%       100.0%    60.6%         0.0%
-
-    """
-  expect_report(text, expected, "--acclimate 10 --weeks 2")
-}
-
-test "the weeks follow the warnings, and are measured from the dimmed design" with scenarios {
-  text = """
-    points 4
-    limit 90
-    color blue
-    08:00 0
-    10:00 80
-    18:00 80
-    20:00 0
-    color white
-    08:00 0
-    10:00 40
-    18:00 40
-    20:00 0
-    color moon
-    22:00 0
-    00:00 2
-    02:00 0
-    """
-  expected = """
-    The schedule uses 4 of 4 points, in 38 bytes.
-
-    time    blue  white  moon
-    08:00   0.0%   0.0%  0.0%
-    09:30  60.0%  30.0%  0.0%
-    18:32  59.6%  29.8%  0.0%
-    19:59   0.0%   0.0%  0.0%
-
-                                     old packer  new packer
-    worst error                           40.0%       20.4%
-      in                                   blue        blue
-      at                                  10:00       16:17
-    mean error                            7.32%       3.66%
-    minutes of light in darkness            690           0
-    highest combined brightness           90.0%       90.0%
-    worst error, apart from dimming       40.0%        2.0%
-
-    The design asks for up to 120.0%, so it's dimmed to 90.0%.
-
-    The color moon stays off from 22:06 to 01:54. It needs more points, or a higher limit.
-
-    week  share  daily light  highest  worst error
-    1       60%        59.4%    54.0%         2.0%
-    2       80%        79.3%    72.0%         2.0%
-    full   100%        99.2%    90.0%         2.0%
-
-    """
-  expect_report(text, expected, "--acclimate 60 --weeks 2")
-}
-
-test "a dark design has no daily light" with scenarios {
-  text = """
-    points 2
-    limit 100
-    color blue
-    00:00 0
-    """
-  expected = """
-    The schedule uses 1 of 2 points, in 10 bytes.
-
-    time   blue
-    00:00  0.0%
-
-                                  old packer  new packer
-    worst error                         0.0%        0.0%
-      in                                   -           -
-      at                                   -           -
-    mean error                         0.00%       0.00%
-    minutes of light in darkness           0           0
-    highest combined brightness         0.0%        0.0%
-
-    week  share  daily light  highest  worst error
-    1       99%            -     0.0%         0.0%
-    full   100%            -     0.0%         0.0%
-
-    """
-  expect_report(text, expected, "--acclimate 99 --weeks 1")
-}
-
-test "--minutes ends each row with the weeks" with scenarios {
-  with_tool(() => {
-    printed = run_command("triangle out --acclimate 50 --weeks 2 --minutes").stdout
-    lines = printed.lines()
-    expect lines.size == 1441
-    expect lines[0].ends_with(",combined new,combined week 1,combined week 2")
-    expect lines[721] == "12:00,90.0,28.2,90.0,90.0,28.2,90.0,45.0,67.5"
-  })
-}
-
-const faint_red = """
-  points 4
-  limit 200
-  color blue
-  08:00 0
-  10:00 80
-  18:00 80
-  20:00 0
-  color red
-  08:00 0
-  10:00 8
-  18:00 8
-  20:00 0
-  """
-
-test "a floor holds a faint color up, and the error shows what it adds" with scenarios {
-  expected = """
-    The schedule uses 4 of 4 points, in 30 bytes.
-
-    time    blue   red
-    08:00   0.0%  0.0%
-    10:00  80.0%  8.0%
-    18:00  80.0%  8.0%
-    20:00   0.0%  0.0%
-
-                                  old packer  new packer
-    worst error                        53.3%        0.0%
-      in                                blue           -
-      at                               20:00           -
-    mean error                         5.49%       0.00%
-    minutes of light in darkness         362           0
-    highest combined brightness        88.0%       88.0%
-
-    week  share  daily light  highest  worst error
-    1       30%        32.9%    29.0%         2.6%
-    2       47%        48.3%    42.6%         1.3%
-    3       65%        64.9%    57.2%         0.1%
-    4       82%        81.9%    72.1%         0.1%
-    full   100%       100.0%    88.0%         0.0%
-
-    """
-  expect_report(faint_red, expected, "--acclimate 30 --weeks 4 --floor 5")
-}
-
-test "a floor leaves the moon below it" with scenarios {
-  text = """
-    points 7
-    limit 200
-    color blue
-    08:00 0
-    10:00 80
-    18:00 60
-    20:00 0
-    color red
-    08:00 0
-    10:00 6
-    18:00 20
-    20:00 0
-    color moon
-    22:00 0
-    00:00 2
-    02:00 0
-    """
-  expected = """
-    The schedule uses 7 of 7 points, in 62 bytes.
-
-    time    blue    red  moon
-    00:00   0.0%   0.0%  2.0%
-    01:54   0.0%   0.0%  0.1%
-    08:00   0.0%   0.0%  0.0%
-    10:00  80.0%   6.0%  0.0%
-    18:00  60.0%  20.0%  0.0%
-    20:00   0.0%   0.0%  0.0%
-    21:59   0.0%   0.0%  0.0%
-
-                                  old packer  new packer
-    worst error                        26.5%        0.0%
-      in                                blue           -
-      at                               08:00           -
-    mean error                         1.05%       0.00%
-    minutes of light in darkness         265           0
-    highest combined brightness        85.6%       86.0%
-
-    week  share  daily light  highest  worst error
-    1       20%        22.5%    20.5%         3.3%
-    2       46%        47.2%    41.3%         1.8%
-    3       73%        73.1%    62.9%         0.2%
-    full   100%       100.0%    86.0%         0.0%
-
-    """
-  expect_report(text, expected, "--acclimate 20 --weeks 3 --floor 4.5")
-}
-
-test "the highest floor raises bright colors too" with scenarios {
-  text = """
-    points 4
-    limit 200
-    color blue
-    08:00 0
-    10:00 80
-    18:00 80
-    20:00 0
-    color white
-    08:00 0
-    10:00 25
-    18:00 40
-    20:00 0
-    """
-  expected = """
-    The schedule uses 4 of 4 points, in 30 bytes.
-
-    time    blue  white
-    08:00   0.0%   0.0%
-    10:00  80.0%  25.0%
-    18:00  80.0%  40.0%
-    20:00   0.0%   0.0%
-
-                                  old packer  new packer
-    worst error                        53.3%        0.0%
-      in                                blue           -
-      at                               20:00           -
-    mean error                         7.15%       0.00%
-    minutes of light in darkness         360           0
-    highest combined brightness       120.0%      120.0%
-
-    week  share  daily light  highest  worst error
-    1       10%        35.5%    40.0%        17.5%
-    2       55%        57.7%    66.0%         6.3%
-    full   100%       100.0%   120.0%         0.0%
-
-    """
-  expect_report(text, expected, "--acclimate 10 --weeks 2 --floor 20")
-}
-
-test "the lowest floor is the same as none" with scenarios {
-  expected = """
-    The schedule uses 4 of 4 points, in 30 bytes.
-
-    time    blue   red
-    08:00   0.0%  0.0%
-    10:00  80.0%  8.0%
-    18:00  80.0%  8.0%
-    20:00   0.0%  0.0%
-
-                                  old packer  new packer
-    worst error                        53.3%        0.0%
-      in                                blue           -
-      at                               20:00           -
-    mean error                         5.49%       0.00%
-    minutes of light in darkness         362           0
-    highest combined brightness        88.0%       88.0%
-
-    week  share  daily light  highest  worst error
-    1       30%        29.9%    26.4%         0.1%
-    2       47%        46.9%    41.3%         0.1%
-    3       65%        64.9%    57.2%         0.1%
-    4       82%        81.9%    72.1%         0.1%
-    full   100%       100.0%    88.0%         0.0%
-
-    """
-  options = each("--floor 0.1", "")
-  expect_report(faint_red, expected, "--acclimate 30 --weeks 4 {options}")
-}
-
-test "a floor is stored in the weeks, but never above the full schedule, which stays as it was"
-    with scenarios {
-  (floor, reds) = each(("5", [50, 50, 52, 65]), ("8", [80; 4]), ("8.1", [80; 4]), ("20", [80; 4]))
-  with_tool(() => {
-    write_file("reef.txt", faint_red)
-    expect run_command("reef.txt out --acclimate 30 --weeks 4 --floor {floor}").exit_code == 0
-    for index, red in reds {
-      points = model_report.points_in(saved_at("out.week{index + 1}"))
-      expect points.map(point => point.minute) == [480, 600, 1080, 1200]
-      expect points.map(point => point.levels[1]) == [0, red, red, 0]
-    }
-
-    expect run_command("reef.txt plain").exit_code == 0 and saved_at("out") == saved_at("plain")
-  })
-}
-
-test "a floor doesn't pass the limit, or light a dark minute" with scenarios {
-  text = each(
-    "points 1\nlimit 30\ncolor blue\n12:00 15\ncolor white\n12:00 15\n",
-    // Red's gentle fades round down to 0 for their first and last half hours.
-    "points 3\nlimit 100\ncolor blue\n12:00 20\ncolor red\n07:00 0\n13:00 1.2\n19:00 0\n",
-  )
-  with_tool(() => {
-    write_file("design", text)
-    expect run_command("design out --acclimate 10 --weeks 1 --floor 20").exit_code == 0
-    expect legacy.play(saved_at("out.week1")) == design.parse(text).curves
-  })
-}
-
-test "a floor needs a ramp, and is from 0.1 to 20 with at most one decimal" with scenarios {
-  needs_ramp = "needs --acclimate and --weeks"
-  (out_of_range, no_number) =
-    ("must be 0.1 to 20", "has to be a number with at most 1 decimal places")
-  (options, problem) = each(
-    ("--floor 5", needs_ramp),
-    ("--floor 0.1", needs_ramp),
-    ("--acclimate 30 --floor 5", needs_ramp),
-    ("--weeks 4 --floor 5", needs_ramp),
-    ("--acclimate 30 --weeks 4 --floor 0", out_of_range),
-    ("--acclimate 30 --weeks 4 --floor -5", out_of_range),
-    ("--acclimate 30 --weeks 4 --floor 20.1", out_of_range),
-    ("--acclimate 30 --weeks 4 --floor 2.55", no_number),
-    ("--acclimate 30 --weeks 4 --floor 5%", no_number),
-  )
-  with_tool(() => {
-    write_file("reef.txt", faint_red)
-    expect run_command("reef.txt out {options}")
-      == CommandResult { exit_code: 2, stderr: "reefpack: --floor {problem} (see --help)\n" }
-    expect read_file("out") == yesterday and read_file("out.week1") is none
-  })
-}
-
-// The longest ramps are drawn in ramp.tests, and run by test/ramp.sh.
-type FewWeeks = Int where 1 <= it <= 5
-
-test "any ramp's files and report are the model's" (
-  sketch: Sketch,
-  acclimate: model_ramp.Percent,
-  weeks: FewWeeks,
-  floor: model_ramp.FloorTenths?,
-  by_minute: Bool,
-) with scenarios {
-  set_time_limit(120s)
-  plan = model_ramp.Ramp { acclimate, weeks }
-  with_tool(() => {
-    write_file("design", sketch.text())
-    var command = "design out --acclimate {acclimate} --weeks {weeks}"
-    if floor is some(tenths) { command.add(" --floor {model.tenths_text(tenths)}") }
-    ran = run_command(if by_minute { "{command} --minutes" } else { command })
-    expect ran.exit_code == 0 and ran.stderr == ""
-
-    full = saved_at("out")
-    images = List.filled_by(weeks, index => saved_at("out.week{index + 1}"))
-    for index, saved in images {
-      expect model_report.points_in(saved) == model_ramp.scaled(
-        sketch,
-        model_report.points_in(full),
-        plan.share(index + 1),
-        floor else 1,
-      )
-    }
-
-    if by_minute {
-      expect ran.stdout == model_report.minutes(sketch, full, images)
-    } else {
-      expect ran.stdout
-        == model_report.summary(sketch, full) + model_ramp.table_text(sketch, plan, images + [full])
-    }
-  })
-}
-
-test "a ramp's options go together, and are whole numbers in range" with scenarios {
-  with_tool(() => {
-    options = each(
-      "--acclimate 50",
-      "--weeks 4",
-      "--acclimate 9 --weeks 4",
-      "--acclimate 100 --weeks 4",
-      "--acclimate 50.5 --weeks 4",
-      "--acclimate 50% --weeks 4",
-      "--acclimate 50 --weeks 0",
-      "--acclimate 50 --weeks -1",
-      "--acclimate 50 --weeks 53",
-    )
-    ran = run_command("triangle out {options}")
-    expect ran.exit_code == 2 and ran.stdout == ""
-    expect read_file("out") == yesterday and read_file("out.week1") is none
   })
 }
 
