@@ -84,3 +84,15 @@ test "a run that fails says why, and leaves the files alone" with scenarios {
     expect read_file("out") == yesterday and read_file("triangle") == triangle
   })
 }
+
+test "a time that's out of order is reported with its line, and nothing is written" with scenarios {
+  with_tool(() => {
+    write_file(
+      "design",
+      "# my tank\npoints 4\nlimit 100\n\ncolor blue\n08:00 0\n12:00 50\n10:00 40\n",
+    )
+    stderr = "reefpack: line 8: a color's times must go once round the clock, in order\n"
+    expect run_command("design new") == CommandResult { exit_code: 1, stderr }
+    expect read_file("new") is none
+  })
+}

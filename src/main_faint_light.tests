@@ -57,3 +57,39 @@ test "a moon of 0.1% gets the points that are left over" with scenarios {
       .any(line => line.starts_with("worst error") and line.ends_with(" 0.1%"))
   })
 }
+
+test "a steady glow is dimmed with a day that's over its limit" with scenarios {
+  text = """
+    points 4
+    limit 80
+    color blue
+    08:00 0
+    08:01 99
+    17:00 99
+    17:01 0
+    color glow
+    00:00 1
+    """
+  expected = """
+    The schedule uses 4 of 4 points, in 30 bytes.
+
+    time    blue  glow
+    08:00   0.0%  1.0%
+    08:01  79.2%  0.8%
+    17:00  79.2%  0.8%
+    17:01   0.0%  1.0%
+
+                                     old packer  new packer
+    worst error                           85.8%       19.8%
+      in                                   blue        blue
+      at                                  17:00       08:01
+    mean error                           10.08%       3.75%
+    minutes of light in darkness            179           0
+    highest combined brightness           80.0%       80.0%
+    worst error, apart from dimming       66.0%        0.0%
+
+    The design asks for up to 100.0%, so it's dimmed to 80.0%.
+
+    """
+  expect_report(text, expected)
+}

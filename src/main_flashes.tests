@@ -119,3 +119,47 @@ test "the brighter flash gets the three points that are left" with scenarios {
     """
   expect_report(text, expected)
 }
+
+test "a flash is dropped for light of 0.1%, with a warning" with scenarios {
+  text = """
+    points 7
+    limit 300
+    color blue
+    08:00 0
+    09:00 60
+    17:00 60
+    18:00 0
+    color faint
+    22:00 0
+    22:01 0.1
+    23:00 0.1
+    23:01 0
+    color white
+    20:00 0
+    20:01 90
+    20:02 0
+    """
+  expected = """
+    The schedule uses 6 of 7 points, in 54 bytes.
+
+    time    blue  faint  white
+    08:00   0.0%   0.0%   0.0%
+    09:00  60.0%   0.0%   0.0%
+    17:00  60.0%   0.0%   0.0%
+    18:00   0.0%   0.0%   0.0%
+    22:01   0.0%   0.1%   0.0%
+    23:00   0.0%   0.1%   0.0%
+
+                                  old packer  new packer
+    worst error                        90.0%       90.0%
+      in                               white       white
+      at                               20:01       20:01
+    mean error                         1.64%       0.02%
+    minutes of light in darkness         223           0
+    highest combined brightness        60.0%       60.0%
+
+    The color white stays off from 20:01 to 20:01. It needs more points, or a higher limit.
+
+    """
+  expect_report(text, expected)
+}

@@ -186,6 +186,54 @@ test "a floor is stored in the weeks, but never above the full schedule, which s
   })
 }
 
+test "a color that's stored below the floor stays there, with no warning" with scenarios {
+  text = """
+    points 4
+    limit 200
+    color blue
+    08:00 0
+    09:00 60
+    17:00 60
+    18:00 0
+    color red
+    08:00 0
+    09:00 3
+    17:00 3
+    18:00 0
+    """
+  expected = """
+    The schedule uses 4 of 4 points, in 30 bytes.
+
+    time    blue   red
+    08:00   0.0%  0.0%
+    09:00  60.0%  3.0%
+    17:00  60.0%  3.0%
+    18:00   0.0%  0.0%
+
+                                  old packer  new packer
+    worst error                        50.0%        0.0%
+      in                                blue           -
+      at                               17:00           -
+    mean error                         5.00%       0.00%
+    minutes of light in darkness         121           0
+    highest combined brightness        63.0%       63.0%
+
+    week  share  daily light  highest  worst error
+    1       30%        33.3%    21.0%         2.1%
+    2       65%        66.6%    42.0%         1.1%
+    full   100%       100.0%    63.0%         0.0%
+
+    """
+  with_tool(() => {
+    write_file("design", text)
+    expect run_command("design out --acclimate 30 --weeks 2 --floor 5")
+      == CommandResult { stdout: expected }
+    for name in ["out.week1", "out.week2"] {
+      expect model_report.points_in(saved_at(name)).map(point => point.levels[1]) == [0, 30, 30, 0]
+    }
+  })
+}
+
 test "a floor doesn't pass the limit, or light a dark minute" with scenarios {
   text = each(
     "points 1\nlimit 30\ncolor blue\n12:00 15\ncolor white\n12:00 15\n",

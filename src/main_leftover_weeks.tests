@@ -91,6 +91,43 @@ test "a leftover week is found past other files and gaps, but only by a ramp" wi
   })
 }
 
+test "a run without --weeks leaves an old week's file as it is" with scenarios {
+  text = """
+    points 4  # the old board
+    limit 150%
+
+    color royal blue
+    08:00 0
+    09:00 60%
+    17:00 60
+    18:00 0
+    """
+  expected = """
+    The schedule uses 4 of 4 points, in 22 bytes.
+
+    time   royal blue
+    08:00        0.0%
+    09:00       60.0%
+    17:00       60.0%
+    18:00        0.0%
+
+                                  old packer  new packer
+    worst error                        50.0%        0.0%
+      in                          royal blue           -
+      at                               17:00           -
+    mean error                         9.51%       0.00%
+    minutes of light in darkness         120           0
+    highest combined brightness        60.0%       60.0%
+
+    """
+  with_tool(() => {
+    write_file("design", text)
+    write_file("new.week3", "RL")
+    expect run_command("design new") == CommandResult { stdout: expected }
+    expect read_file("new.week3") == "RL"
+  })
+}
+
 type Stray =
   | schedule
   | link_to_schedule

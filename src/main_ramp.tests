@@ -289,3 +289,12 @@ test "a ramp's options go together, and are whole numbers in range" with scenari
     expect read_file("out") == yesterday and read_file("out.week1") is none
   })
 }
+
+test "--weeks by itself says what's missing, and nothing is written" with scenarios {
+  with_tool(() => {
+    write_file("design", "points 4\nlimit 100\ncolor blue\n08:00 0\n09:00 60\n17:00 60\n18:00 0\n")
+    stderr = "reefpack: --acclimate and --weeks have to be given together (see --help)\n"
+    expect run_command("design new --weeks 4") == CommandResult { exit_code: 2, stderr }
+    expect read_file("new") is none and read_file("new.week1") is none
+  })
+}

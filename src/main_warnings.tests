@@ -259,3 +259,36 @@ test "a color's share of its light is measured from the dimmed design" with scen
     """
   expect_report(text, expected)
 }
+
+test "a limit of 0 puts all the light out, with a warning" with scenarios {
+  text = """
+    points 4
+    limit 0
+    color blue
+    08:00 0
+    09:00 60
+    17:00 60
+    18:00 0
+    """
+  expected = """
+    The schedule uses 1 of 4 points, in 10 bytes.
+
+    time   blue
+    00:00  0.0%
+
+                                     old packer  new packer
+    worst error                           60.0%       60.0%
+      in                                   blue        blue
+      at                                  09:00       09:00
+    mean error                           22.50%      22.50%
+    minutes of light in darkness              0           0
+    highest combined brightness            0.0%        0.0%
+    worst error, apart from dimming        0.0%        0.0%
+
+    The design asks for up to 60.0%, so it's dimmed to 0.0%.
+
+    The color blue stays off from 08:01 to 17:59. It needs more points, or a higher limit.
+
+    """
+  expect_report(text, expected)
+}
