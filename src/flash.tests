@@ -1,27 +1,16 @@
 import ./day { Level, Minute }
 import ./design { Design }
-import ./model { tenths_text, time_text }
+import ./designs { FadeLength, light_keys }
 import ./model_report { dimmed, highest, low_peak_warning, stretches }
 import ./packer
 import ./schedule { Point }
 import ./search
 
-// The keys of a light that rises from darkness, holds its level and sets again.
-fn keys(on: Int, ramp: Int, hold: Int, level: Int, shape: Str = "") -> Text {
-  corners = [(0, 0), (ramp, level), (ramp + hold, level), (2 * ramp + hold, 0)]
-  var lines = corners.map(((elapsed, tenths)) => {
-    "{time_text((on + elapsed) % 1440)} {tenths_text(tenths)} {shape}\n"
-  })
-
-  lines.dedup()
-  lines.join("")
-}
-
 fn levels_of(day: [List<Level>]) -> List<List<Int>> {
   day.map(curve => curve.map(level => Int(level)))
 }
 
-// The ticket's rule, by the model. It calls none of the program's code.
+// NOTES.md's rule for flashes, by the model. It calls none of the program's code.
 type Calm { design: Design, flash_minutes: List<Int> }
 
 fn Calm.of(wanted: Design) -> Calm {
@@ -88,16 +77,15 @@ fn expect_day_kept(wanted: Design) {
   if calm.outcome(wanted, usual).is_as_good_as(without) { expect points == usual }
 }
 
-type Ramp = Int where 1 <= it <= 200
 type Hold = Int where 0 <= it <= 600
 type Lit = Int where 10 <= it <= 900
-type Lamp { on: Minute, ramp: Ramp, hold: Hold, level: Lit, is_smooth: Bool }
+type Lamp { on: Minute, fade: FadeLength, hold: Hold, level: Lit, is_smooth: Bool }
 
 // It lasts 1 to 17 minutes, and peaks at 10% or more, so a few are just too long or too dim.
 type Brief = Int where 0 <= it <= 14
 type Quick = Int where 1 <= it <= 2
 type Fainter = Int where 0 <= it <= 900
-type Bolt { ramp: Quick, hold: Brief, below_full: Fainter }
+type Bolt { fade: Quick, hold: Brief, below_full: Fainter }
 type Scarce = Int where 3 <= it <= 14
 
 test "no flashes cost any day more than 10%, or any of its light" (
@@ -110,13 +98,13 @@ test "no flashes cost any day more than 10%, or any of its light" (
   set_time_limit(120s)
   var text = "points {points}\nlimit {if is_dimmed { 100 } else { 300 }}\n"
   for index, lamp in [lamps.0] + [lamps.1].filter_map(lamp => lamp) {
-    shape = if lamp.is_smooth { "smooth" } else { "" }
-    text.add("color {index}\n{keys(lamp.on, lamp.ramp, lamp.hold, lamp.level, shape)}")
+    keys = light_keys(lamp.on, lamp.fade, lamp.hold, lamp.level, is_smooth: lamp.is_smooth)
+    text.add("color {index}\n{keys}")
   }
 
   text.add("color lightning\n")
   for index, bolt in [bolts.0] + bolts.1.filter_map(bolt => bolt) {
-    text.add(keys(start + index * 170, bolt.ramp, bolt.hold, 1000 - bolt.below_full))
+    text.add(light_keys(start + index * 170, bolt.fade, bolt.hold, 1000 - bolt.below_full))
   }
 
   expect_day_kept(design.parse(text))
@@ -131,23 +119,22 @@ fn flash_count(colors: Str) -> Int {
 }
 
 test "a flash lasts at most 15 minutes between dark ones, and is written above 10%" {
-  expect flash_count("color white\n{keys(each(600, 1430), 1, 14, 101)}") == 1
-  expect flash_count("color white\n{keys(600, 1, 15, 1000)}") == 0
-  expect flash_count("color white\n{keys(600, 1, 0, 100)}") == 0
+  expect flash_count("color white\n{light_keys(each(600, 1430), 1, 14, 101)}") == 1
+  expect flash_count("color white\n{light_keys(600, 1, 15, 1000)}") == 0
+  expect flash_count("color white\n{light_keys(600, 1, 0, 100)}") == 0
   expect flash_count("color white\n10:00 0.1\n10:01 90\n10:02 0.1") == 0
 }
 
 test "a flash that's over the limit shares it, and only in its own minute" {
-  wanted = design.parse(
-    "points 7\nlimit 120\n{blue}color white\n{keys(720, 1, 0, 700)}{keys(900, 1, 0, 900)}"
-  )
+  bolts = "{light_keys(720, 1, 0, 700)}{light_keys(900, 1, 0, 900)}"
+  wanted = design.parse("points 7\nlimit 120\n{blue}color white\n{bolts}")
   played = played_for(wanted)
   expect played[0][901] == 480 and played[1][901] == 720 and played[1][721] == 0
   expect played[0][..901] == wanted.curves[0][..901] and played[0][902..] == wanted.curves[0][902..]
 }
 
 test "flashes of two colors at one time share three points, beside a steady light" {
-  bolts = "{keys(1260, 1, 0, 700)}{keys(1439, 1, 0, 900)}"
+  bolts = "{light_keys(1260, 1, 0, 700)}{light_keys(1439, 1, 0, 900)}"
   wanted = design.parse(
     "points 7\nlimit 180.1\n{blue}color white\n{bolts}color violet\n{bolts}color night\n0:00 0.1"
   )
@@ -157,7 +144,7 @@ test "flashes of two colors at one time share three points, beside a steady ligh
 }
 
 test "spare points pass over a flash that would cost too much" {
-  bolts = "{keys(510, 1, 0, 900)}{keys(1260, 1, 0, 700)}"
+  bolts = "{light_keys(510, 1, 0, 900)}{light_keys(1260, 1, 0, 700)}"
   wanted = design.parse("points 10\nlimit 300\n{blue.replace("60", "61.7")}color white\n{bolts}")
   storm = Storm.of(wanted)
   var points = pack(without(wanted, storm.flashes))
@@ -170,7 +157,8 @@ test "spare points pass over a flash that would cost too much" {
 
 // Eight flashes after dark, each brighter than the last.
 fn lightning(hold: Int) -> Text {
-  "color white\n" + List.filled_by(8, at => keys(1210 + 20 * at, 1, hold, 600 + 50 * at)).join("")
+  "color white\n"
+    + List.filled_by(8, at => light_keys(1210 + 20 * at, 1, hold, 600 + 50 * at)).join("")
 }
 
 fn flashes_played(played: Day) -> List<Int> {
@@ -205,11 +193,11 @@ test "a flash isn't dropped if a moon is owed a worst error of 10%" {
     16:14 19.1
     16:58 0
     color glow
-    {keys(661, 91, 0, 2)}
+    {light_keys(661, 91, 0, 2)}
     color other glow
-    {keys(699, 62, 0, 9)}
+    {light_keys(699, 62, 0, 9)}
     color white
-    {keys(783, 4, 0, 968)}
+    {light_keys(783, 4, 0, 968)}
     """
   moonless = design.parse("points 9\n{daytime}")
   expect played_for(moonless).all(curve => curve.any(level => level > 0))
@@ -222,9 +210,8 @@ test "a flash isn't dropped if a moon is owed a worst error of 10%" {
 }
 
 test "a flash that dims a glow to nothing doesn't put it out as it rises" {
-  wanted = design.parse(
-    "points 7\nlimit 120\n{blue}color white\n{keys(720, 5, 0, 700)}{keys(900, 5, 0, 900)}color glow\n0:00 0.1"
-  )
+  bolts = "{light_keys(720, 5, 0, 700)}{light_keys(900, 5, 0, 900)}"
+  wanted = design.parse("points 7\nlimit 120\n{blue}color white\n{bolts}color glow\n0:00 0.1")
   played = played_for(wanted)
   expect played[1][905] >= 700 and played[2].all(level => level == 1)
   expect_day_kept(wanted)
@@ -275,8 +262,8 @@ test "faint light takes its points from a curved day, and not from a flash or a 
 }
 
 test "flashes give way to faint light if the day has no points to spare" {
-  faint = "color early\n{keys(219, 3, 33, 1)}color late\n{keys(343, 1, 212, 1)}"
-  bolts = "color white\n{keys(664, 1, 10, 846)}{keys(813, 2, 7, 904)}"
+  faint = "color early\n{light_keys(219, 3, 33, 1)}color late\n{light_keys(343, 1, 212, 1)}"
+  bolts = "color white\n{light_keys(664, 1, 10, 846)}{light_keys(813, 2, 7, 904)}"
   wanted = design.parse(
     "points 9\nlimit 500\ncolor blue\n08:30 0\n09:25 17.3\n19:07 17.3\n19:47 0\n{faint}{bolts}"
   )

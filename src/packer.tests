@@ -1,5 +1,6 @@
-import ./day { Level, Minute, clock_text, percent_text }
+import ./day { Level, Minute, percent_text }
 import ./design
+import ./designs { DayLevel, FadeLength, key_text, light_keys }
 import ./legacy { BadImage, Legacy }
 import ./model { Budget, Color, Key, Limit, Sketch }
 import ./model_packer { Goal, plain_error }
@@ -217,16 +218,14 @@ test "any day that the controller can store is played exactly" (
   var text = "points {stored.size + spare_points}\nlimit {percent_text(brightest + spare_limit)}\n"
   for color in 0..2 {
     text.add("color {color}\n")
-    for point in stored {
-      text.add("{clock_text(point.minute)} {percent_text(point.levels[color])}\n")
-    }
+    for point in stored { text.add(key_text(point.minute, point.levels[color])) }
   }
 
   expect packed(design.parse(text)).played == legacy.play(image.encode(stored))
 }
 
 test "a day that fills all 255 points is played exactly" {
-  keys = List.filled_by(255, index => key_text(3 + index * 1440 / 255, index * 389 % 1001, false))
+  keys = List.filled_by(255, index => key_text(3 + index * 1440 / 255, index * 389 % 1001))
   wanted = design.parse("points 255\nlimit 100\ncolor a\n{keys.join("")}")
   expect packed(wanted).played == wanted.curves
 }
@@ -261,39 +260,33 @@ test "a moon comes on when the day can spare three points" {
 
 // A daytime color is lit between 06:00 and 20:00, and a moon between 20:00 and 06:00.
 type Delay = Int where 0 <= it <= 180
-type Ramp = Int where 1 <= it <= 200
-type DayLevel = Int where 100 < it <= 1000
 type MoonLevel = Int where 10 <= it <= 100
 type DayBudget = Int where 3 <= it <= 9
 
 type Daylight {
   late: Delay,
-  dawn: Ramp,
+  dawn: FadeLength,
   level: DayLevel,
-  dusk: Ramp,
+  dusk: FadeLength,
   early: Delay,
   is_smooth: Bool,
 }
 
-type Moonlight { late: Delay, rising: Ramp, peak: MoonLevel, setting: Ramp, is_smooth: Bool }
-
-fn key_text(minute: Int, level: Level, is_smooth: Bool) -> Text {
-  "{clock_text(minute % 1440)} {percent_text(level)} {if is_smooth { "smooth" } else { "" }}\n"
+type Moonlight {
+  late: Delay,
+  rising: FadeLength,
+  peak: MoonLevel,
+  setting: FadeLength,
+  is_smooth: Bool,
 }
 
 fn Daylight.keys(self) -> Text {
   (on, off) = (360 + @late, 1200 - @early)
-  key_text(on, 0, false)
-    + key_text(on + @dawn, @level, @is_smooth)
-    + key_text(off - @dusk, @level, false)
-    + key_text(off, 0, @is_smooth)
+  light_keys(on, @dawn, off - on - @dawn - @dusk, @level, @dusk, @is_smooth)
 }
 
 fn Moonlight.keys(self) -> Text {
-  rise = 1201 + @late
-  key_text(rise, 0, false)
-    + key_text(rise + @rising, @peak, @is_smooth)
-    + key_text(rise + @rising + @setting, 0, @is_smooth)
+  light_keys(1201 + @late, @rising, 0, @peak, @setting, @is_smooth)
 }
 
 fn error_apart_from_dimming(wanted: Design, played: Day) -> Level {
@@ -362,7 +355,7 @@ test "any steady colors are played at just their levels, beside any day" (
   var colors = ""
   for index, color in daylight { colors.add("color day {index}\n{color.keys()}") }
   for index, level in [Level(faint), other] {
-    colors.add("color steady {index}\n{key_text(0, level, false)}")
+    colors.add("color steady {index}\n{key_text(0, level)}")
   }
 
   roomy = design.parse("points {points}\nlimit 500\n{colors}")
@@ -405,14 +398,11 @@ test "any steady colors stay lit and within their levels, under any limit" (
   set_time_limit(120s)
   var colors = ""
   for index, glow in glows {
-    colors.add("color steady {index}\n{key_text(0, glow.level(), false)}")
+    colors.add("color steady {index}\n{key_text(0, glow.level())}")
   }
 
   for index, color in daylight { colors.add("color day {index}\n{color.keys()}") }
-  if flash_at is some(start) {
-    colors.add("color flash\n")
-    for elapsed, level in [0, 900, 0] { colors.add(key_text(start + elapsed, level, false)) }
-  }
+  if flash_at is some(start) { colors.add("color flash\n{light_keys(start, 1, 0, 900)}") }
 
   roomy = design.parse("points {points}\nlimit 500\n{colors}")
   wanted = Design { ..roomy, limit: audit.peak(roomy.curves) * percent / 100 }
@@ -433,15 +423,13 @@ test "a glow may go out with the dimmed design, so that a day which fits is exac
   expect error_apart_from_dimming(wanted, played) == 0 and played[1][720] == 0
 }
 
+type Hold = Int where 1 <= it <= 200
 type Trace = Int where 1 <= it <= 2
 
 // Faint light that's switched on for a while, at any time of day.
-type Glimmer { start: Minute, length: Ramp, level: Trace }
+type Glimmer { start: Minute, hold: Hold, level: Trace }
 
-fn Glimmer.keys(self) -> Text {
-  corners = [(0, 0), (1, @level), (1 + @length, @level), (2 + @length, 0)]
-  corners.map(((elapsed, level)) => key_text(@start + elapsed, level, false)).join("")
-}
+fn Glimmer.keys(self) -> Text { light_keys(@start, 1, @hold, @level) }
 
 test "no light that the limit allows stays off while three points go unused, however faint" (
   daylight: Daylight,
@@ -453,9 +441,7 @@ test "no light that the limit allows stays off while three points go unused, how
   set_time_limit(120s)
   var colors = "color day\n{Daylight { ..daylight, is_smooth: true }.keys()}"
   for index, glimmer in glimmers { colors.add("color {index}\n{glimmer.keys()}") }
-  if glow is some(light) {
-    colors.add("color steady\n{key_text(0, light.level(), false)}")
-  }
+  if glow is some(light) { colors.add("color steady\n{key_text(0, light.level())}") }
 
   roomy = design.parse("points 255\nlimit 500\n{colors}")
   limited = Design { ..roomy, limit: audit.peak(roomy.curves) * (percent else 100) / 100 }

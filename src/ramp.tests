@@ -1,4 +1,5 @@
 import ./day { Minute }
+import ./designs { light_keys }
 import ./legacy { Legacy }
 import ./model { Color, Key, Sketch }
 import ./model_ramp { Ramp }
@@ -58,8 +59,7 @@ test "it's night at 10% as written, but not at 10.1%, whatever the limit" {
 test "one minute of a flat peak is enough to make night light" {
   // Blue is above 10% from 08:16 to 19:44.
   (start, end) = each((495, 600), (600, 1185), (496, 1184))
-  keys = [(start - 1, 0), (start, 5), (end, 5), (end + 1, 0)]
-  red = keys.map(((minute, level)) => "{model.time_text(minute)} {level}\n").join("")
+  red = light_keys(start - 1, 1, end - start, 50)
   expect night_minutes("{daytime}color red\n{red}")
     == if start == 496 { 0 } else { end - start + 1 }
 }

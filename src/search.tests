@@ -1,4 +1,5 @@
-import ./day { Minute, after, clock_text, percent_text }
+import ./day { Minute, percent_text }
+import ./designs { DayLevel, FadeLength, design_of, light_keys }
 
 // More points always follow it more closely, so it leaves none over for a moon.
 const daytime = """
@@ -19,18 +20,12 @@ const daytime = """
   19:31 0 smooth
   """
 
-fn design_of(points: Int, colors: Str) -> Design {
-  design.parse("points {points}\nlimit 300\n{colors}")
-}
-
 fn played_for(wanted: Design) -> Day { schedule.play(propose(wanted)) }
 
 fn worst_error(wanted: Design, played: Day) -> Int { audit.worst_miss(wanted.curves, played).error }
 
 // The keys of a 1% moon that's up for a single minute.
-fn flash(minute: Int) -> Text {
-  "{clock_text(minute - 1)} 0\n{clock_text(minute)} 1\n{clock_text(minute + 1)} 0\n"
-}
+fn brief_moon(minute: Int) -> Text { light_keys(minute - 1, 1, 0, 10) }
 
 test "each moon gets three points that the day can spare" {
   set_time_limit(120s)
@@ -39,7 +34,7 @@ test "each moon gets three points that the day can spare" {
 
   // The first one rises in the very minute when the day ends.
   peaks = List.filled_by(each(1, 2, 7), index => 1171 + index * 30)
-  keys = peaks.map(minute => flash(minute)).join("")
+  keys = peaks.map(minute => brief_moon(minute)).join("")
   whole = design_of(9 + 3 * peaks.size, "{daytime}\ncolor moon\n{keys}")
   played = played_for(whole)
   expect peaks.all(minute => played[3][minute] >= 5)
@@ -47,7 +42,8 @@ test "each moon gets three points that the day can spare" {
 }
 
 test "the day isn't given up for a moon" {
-  wanted = design_of(4, "color blue\n7:00 0\n8:00 90\n18:00 90\n19:00 0\ncolor moon\n{flash(60)}")
+  wanted =
+    design_of(4, "color blue\n7:00 0\n8:00 90\n18:00 90\n19:00 0\ncolor moon\n{brief_moon(60)}")
   played = played_for(wanted)
   expect worst_error(wanted, played) == 10 and played[1].all(level => level == 0)
 }
@@ -74,23 +70,16 @@ test "a spare point goes to the light that's on, if it's no use to the light tha
 
 // Keepers often run several colors at full power, so that's a case of its own. None is as dim as a
 // moon.
-type Power = full | part(Bright)
-type Bright = Int where 100 < it <= 1000
-type Ramp = Int where 1 <= it <= 200
+type Power = full | part(DayLevel)
 type Hold = Int where 1 <= it <= 600
 type Scarce = Int where 3 <= it <= 8
-type Lamp { on: Minute, dawn: Ramp, power: Power, hold: Hold, dusk: Ramp }
+type Lamp { on: Minute, dawn: FadeLength, power: Power, hold: Hold, dusk: FadeLength }
 
 fn Lamp.level(self) -> Level {
   if @power is :part(level) { level } else { 1000 }
 }
 
-fn Lamp.keys(self) -> Text {
-  keys = [(0, 0), (@dawn, @level()), (@dawn + @hold, @level()), (@dawn + @hold + @dusk, 0)]
-  keys
-    .map(((elapsed, level)) => "{clock_text(after(@on, elapsed))} {percent_text(level)}\n")
-    .join("")
-}
+fn Lamp.keys(self) -> Text { light_keys(@on, @dawn, @hold, @level(), @dusk) }
 
 fn colors_of(lamps: [Lamp]) -> Text {
   var colors = ""
