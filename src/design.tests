@@ -1,4 +1,5 @@
 import ./model { Sketch }
+import ./to_model
 
 const settings = "points 4\nlimit 100\n"
 
@@ -88,7 +89,7 @@ fn expect_read_as(text: Str, sketch: Sketch) {
   design = parse(text)
   expect design.names == sketch.names()
   expect design.points == sketch.points and design.limit == sketch.limit
-  expect design.curves.map(curve => curve.map(level => Int(level))) == sketch.curves()
+  expect to_model.curves(design.curves) == sketch.curves()
 }
 
 test "any design has the model's curves, however it's spelled" (sketch: Sketch) {

@@ -1,21 +1,19 @@
 import ./day { Level, Minute }
 import ./design { Design }
 import ./designs { FadeLength, light_keys }
-import ./model_report { dimmed, highest, low_peak_warning, stretches }
+import ./model_report { highest, low_peak_warning, stretches }
 import ./packer
 import ./schedule { Point }
+import ./schedules { packed }
 import ./search
-
-fn levels_of(day: [List<Level>]) -> List<List<Int>> {
-  day.map(curve => curve.map(level => Int(level)))
-}
+import ./to_model
 
 // NOTES.md's rule for flashes, by the model. It calls none of the program's code.
 type Calm { design: Design, flash_minutes: List<Int> }
 
 fn Calm.of(wanted: Design) -> Calm {
   var curves = copy wanted.curves, flash_minutes = List<Int>()
-  for color, curve in levels_of(wanted.curves) {
+  for color, curve in to_model.curves(wanted.curves) {
     for stretch in stretches(curve) {
       if stretch.size > 15 or highest(stretch.map(minute => curve[minute])) <= 100 { continue }
       for minute in stretch { curves[color][minute] = 0 }
@@ -30,14 +28,10 @@ fn Calm.of(wanted: Design) -> Calm {
 type Outcome { worst_error: Int, warned: List<(Int, Int)> }
 
 fn Calm.outcome(self, wanted: Design, points: [Point]) -> Outcome {
-  reachable = dimmed(levels_of(wanted.curves), wanted.limit)
-  played = model_report.play(points.map(point => model_report.Point {
-    minute: point.minute,
-    levels: point.levels.map(level => Int(level)),
-  }))
-
+  reachable = to_model.dimmed_curves(wanted)
+  played = model_report.play(to_model.points(points))
   var worst_error = 0, warned = List<(Int, Int)>()
-  for color, curve in levels_of(@design.curves) {
+  for color, curve in to_model.curves(@design.curves) {
     for minute, level in played[color] {
       if @flash_minutes.has(minute) { continue }
       worst_error = max(worst_error, (level - reachable[color][minute]).abs())
@@ -67,7 +61,7 @@ fn expect_day_kept(wanted: Design) {
   // Splitting a fade may cost it 0.1%, so three points can only go unused if it can't spare that.
   played = packer.checked(wanted, points).played
   if wanted.points - points.size >= 3 and outcome.worst_error < max(100, without.worst_error) {
-    for color, curve in levels_of(wanted.curves) {
+    for color, curve in to_model.curves(wanted.curves) {
       expect stretches(curve).all(stretch => stretch.any(minute => played[color][minute] > 0))
     }
   }
@@ -112,8 +106,6 @@ test "no flashes cost any day more than 10%, or any of its light" (
 
 const blue = "color blue\n08:00 0\n09:00 60\n19:00 60\n20:00 0\n"
 
-fn played_for(wanted: Design) -> Day { packer.checked(wanted, packer.choose_points(wanted)).played }
-
 fn flash_count(colors: Str) -> Int {
   Storm.of(design.parse("points 5\nlimit 5\n{colors}")).flashes.size
 }
@@ -128,7 +120,7 @@ test "a flash lasts at most 15 minutes between dark ones, and is written above 1
 test "a flash that's over the limit shares it, and only in its own minute" {
   bolts = "{light_keys(720, 1, 0, 700)}{light_keys(900, 1, 0, 900)}"
   wanted = design.parse("points 7\nlimit 120\n{blue}color white\n{bolts}")
-  played = played_for(wanted)
+  played = packed(wanted).played
   expect played[0][901] == 480 and played[1][901] == 720 and played[1][721] == 0
   expect played[0][..901] == wanted.curves[0][..901] and played[0][902..] == wanted.curves[0][902..]
 }
@@ -138,7 +130,7 @@ test "flashes of two colors at one time share three points, beside a steady ligh
   wanted = design.parse(
     "points 7\nlimit 180.1\n{blue}color white\n{bolts}color violet\n{bolts}color night\n0:00 0.1"
   )
-  played = played_for(wanted)
+  played = packed(wanted).played
   expect played[0] == wanted.curves[0] and played[3] == wanted.curves[3]
   expect played.map(curve => (curve[1261], curve[0])) == [(0, 0), (0, 900), (0, 900), (1, 1)]
 }
@@ -169,7 +161,7 @@ test "a curved day lends points to its brightest flashes, as far as 10%" {
   set_time_limit(120s)
   arch = "color blue\n08:00 0\n14:00 80 smooth\n20:00 0 smooth\n"
   wanted = design.parse("points 10\nlimit 300\n{arch}{lightning(0)}")
-  played = played_for(wanted)
+  played = packed(wanted).played
   expect flashes_played(played) == [6, 7]
   expect audit.worst_miss([wanted.curves[0]], [played[0]]).error <= 100
 }
@@ -178,7 +170,7 @@ test "an exact day stays exact, and a flash that fits is played as written" {
   set_time_limit(120s)
   bent = blue.replace("19:00 60", "14:00 62\n19:00 60")
   wanted = design.parse("points 12\nlimit 300\n{bent}{lightning(10)}")
-  played = played_for(wanted)
+  played = packed(wanted).played
   expect played[0] == wanted.curves[0] and played[1][1350..] == wanted.curves[1][1350..]
 }
 
@@ -200,11 +192,11 @@ test "a flash isn't dropped if a moon is owed a worst error of 10%" {
     {light_keys(783, 4, 0, 968)}
     """
   moonless = design.parse("points 9\n{daytime}")
-  expect played_for(moonless).all(curve => curve.any(level => level > 0))
-  expect audit.worst_miss(moonless.curves, played_for(moonless)).error <= 100
+  expect packed(moonless).played.all(curve => curve.any(level => level > 0))
+  expect audit.worst_miss(moonless.curves, packed(moonless).played).error <= 100
 
   whole = design.parse("points 12\n{daytime}\ncolor moon\n22:13 0\n23:53 2 smooth\n01:33 0")
-  played = played_for(whole)
+  played = packed(whole).played
   expect played[4].any(level => level >= 10) and audit.worst_miss(whole.curves, played).error <= 100
   expect_day_kept(whole)
 }
@@ -212,7 +204,7 @@ test "a flash isn't dropped if a moon is owed a worst error of 10%" {
 test "a flash that dims a glow to nothing doesn't put it out as it rises" {
   bolts = "{light_keys(720, 5, 0, 700)}{light_keys(900, 5, 0, 900)}"
   wanted = design.parse("points 7\nlimit 120\n{blue}color white\n{bolts}color glow\n0:00 0.1")
-  played = played_for(wanted)
+  played = packed(wanted).played
   expect played[1][905] >= 700 and played[2].all(level => level == 1)
   expect_day_kept(wanted)
 }
@@ -257,7 +249,7 @@ test "faint light takes its points from a curved day, and not from a flash or a 
     08:25 0
     """
   wanted = design.parse(text)
-  played = played_for(wanted)
+  played = packed(wanted).played
   expect played[2].has(1) and audit.worst_miss(wanted.curves, played).error <= 2
 }
 
@@ -267,6 +259,6 @@ test "flashes give way to faint light if the day has no points to spare" {
   wanted = design.parse(
     "points 9\nlimit 500\ncolor blue\n08:30 0\n09:25 17.3\n19:07 17.3\n19:47 0\n{faint}{bolts}"
   )
-  expect played_for(wanted)[1..3].all(curve => curve.has(1))
+  expect packed(wanted).played[1..3].all(curve => curve.has(1))
   expect_day_kept(wanted)
 }

@@ -6,12 +6,12 @@ import ./model { Budget, Color, Key, Limit, Sketch }
 import ./model_packer { Goal, plain_error }
 import ./model_report
 import ./moon
+import ./schedules { packed }
+import ./to_model
 
 const reef_bytes: [u8] = embed "../examples/reef.txt"
 
 fn reef() -> Design { design.parse(reef_bytes.utf8_lossy()) }
-
-fn packed(wanted: Design) -> Playback { checked(wanted, choose_points(wanted)) }
 
 test "on the example, the new packer beats the older one, keeps the dark and keeps the moon" {
   new = packed(reef())
@@ -141,7 +141,7 @@ fn expect_close(sketch: Sketch, wanted: Design, saved: Day) {
 
   // The search may be an eighth and 1% worse than the plain packer, by the steps that its tolerance
   // takes and its rounding.
-  error = Goal.of(sketch).worst_error(played.map(curve => curve.map(level => Int(level))))
+  error = Goal.of(sketch).worst_error(to_model.curves(played))
   is_close = error <= plain_error(sketch, sketch.points) * 1.125 + 10.0
 
   // Points that are set aside for a moon may cost the day more than that, up to 10%.
@@ -384,10 +384,6 @@ fn Glow.level(self) -> Level {
 
 type LimitPercent = Int where 0 <= it < 100
 
-fn modeled_dimming(wanted: Design) -> List<List<Int>> {
-  model_report.dimmed(wanted.curves.map(curve => curve.map(level => Int(level))), wanted.limit)
-}
-
 test "any steady colors stay lit and within their levels, under any limit" (
   daylight: [Daylight; 2],
   glows: [Glow; 2],
@@ -406,7 +402,7 @@ test "any steady colors stay lit and within their levels, under any limit" (
 
   roomy = design.parse("points {points}\nlimit 500\n{colors}")
   wanted = Design { ..roomy, limit: audit.peak(roomy.curves) * percent / 100 }
-  dimmed = modeled_dimming(wanted)
+  dimmed = to_model.dimmed_curves(wanted)
   played = packed(wanted).played
   for color, glow in glows {
     lowest = dimmed[color].min() else panic("a day has minutes")
@@ -450,9 +446,9 @@ test "no light that the limit allows stays off while three points go unused, how
   points = max(choose_points(limited).size - short_by, 1)
   wanted = Design { ..limited, points }
   chosen = choose_points(wanted)
-  (dimmed, played) = (modeled_dimming(wanted), checked(wanted, chosen).played)
-  for color, curve in wanted.curves {
-    for stretch in model_report.stretches(curve.map(level => Int(level))) {
+  (dimmed, played) = (to_model.dimmed_curves(wanted), checked(wanted, chosen).played)
+  for color, curve in to_model.curves(wanted.curves) {
+    for stretch in model_report.stretches(curve) {
       expect points - chosen.size < 3
         or stretch.any(minute => played[color][minute] > 0)
         or stretch.all(minute => dimmed[color][minute] == 0)

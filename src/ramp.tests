@@ -4,6 +4,8 @@ import ./legacy { Legacy }
 import ./model { Color, Key, Sketch }
 import ./model_ramp { Ramp }
 import ./model_report
+import ./schedules { safe_points }
+import ./to_model
 
 expect weekly_shares(50, 4) == [50, 62, 75, 87] and weekly_shares(99, 1) == [99]
 
@@ -91,15 +93,9 @@ test "any minute of any design is scaled as the model's is" (
     List.filled_by(1440, minute => Point { minute, levels: wanted.map(curve => curve[minute]) })
   night = NightLight.of(wanted)
   for lowest in [lowest_floor, floor] {
-    expect as_model(scaled_points(points, share, lowest, night))
-      == model_ramp.scaled(sketch, as_model(points), share, lowest.units)
+    expect to_model.points(scaled_points(points, share, lowest, night))
+      == model_ramp.scaled(sketch, to_model.points(points), share, lowest.units)
   }
-}
-
-fn as_model(points: [Point]) -> List<model_report.Point> {
-  points.map(point => {
-    model_report.Point { minute: point.minute, levels: point.levels.map(level => Int(level)) }
-  })
 }
 
 // The search is slow, and any safe points will do, so these are drawn.
@@ -113,17 +109,11 @@ test "any ramp only gets brighter, and keeps the dark, the limit and its floor" 
   set_time_limit(120s)
   floor = given_floor else lowest_floor
   wanted = design.parse(sketch.text())
-  var drawn = ([first] + others.first_items(sketch.points - 1)).map(((minute, levels)) => {
-    Point { minute, levels: copy levels[..wanted.names.size] }
-  })
-
-  drawn.sort_by(point => point.minute)
-  drawn.dedup_by(point => point.minute)
-  points = schedule.make_safe(wanted.curves, wanted.limit, drawn)
+  points = safe_points(wanted, [first] + others.first_items(sketch.points - 1))
   weeks = checked_weeks(wanted, points, weekly_shares(ramp.acclimate, ramp.weeks), floor)
   expect weeks.size == ramp.weeks
 
-  var later = model_report.play(as_model(points))
+  var later = model_report.play(to_model.points(points))
   for week in reverse weeks {
     played = model_report.play(model_report.points_in(week.playback.image))
     expect model_report.highest(model_report.combined(played)) <= sketch.limit

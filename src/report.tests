@@ -1,6 +1,7 @@
 import ./day { Level, Minute }
 import ./model { Sketch }
 import ./model_report
+import ./schedules { safe_points }
 
 fn summary_of(wanted: Design, points: [Point]) -> Text {
   summary(wanted, points, packer.older(wanted), packer.checked(wanted, points), [])
@@ -13,13 +14,7 @@ test "any schedule is warned of just the light that's off, below half or far too
   others: List<(Minute, [Level; 3])>,
 ) {
   wanted = design.parse(sketch.text())
-  var drawn = ([first] + others.first_items(sketch.points - 1)).map(((minute, levels)) => {
-    Point { minute, levels: copy levels[..wanted.names.size] }
-  })
-
-  drawn.sort_by(point => point.minute)
-  drawn.dedup_by(point => point.minute)
-  points = schedule.make_safe(wanted.curves, wanted.limit, drawn)
+  points = safe_points(wanted, [first] + others.first_items(sketch.points - 1))
   expect summary_of(wanted, points)
     == model_report.summary(sketch, packer.checked(wanted, points).image)
 }

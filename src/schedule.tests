@@ -2,6 +2,7 @@ import ./audit { Audit }
 import ./day { day_minutes }
 import ./image
 import ./legacy
+import ./schedules { in_order, point }
 
 // A curve that's lit from `on` until just before `off`.
 fn lit_between(on: Minute, off: Minute) -> Curve {
@@ -9,8 +10,6 @@ fn lit_between(on: Minute, off: Minute) -> Curve {
     Level(if after(minute, -on) < span_between(on, off) { 500 } else { 0 })
   })
 }
-
-fn point(minute: Minute, levels: [Level]) -> Point { Point { minute, levels } }
 
 test "dimming keeps the mix of colors, and leaves alone what fits" {
   expect dim_to_limit([900, 300, 0], 1200) == [900, 300, 0]
@@ -48,12 +47,7 @@ test "any points, once made safe, keep the rules in the old reader" (
   limit: Limit,
 ) {
   wanted: Day = lit.map(((on, off)) => lit_between(on, off))
-  var proposed =
-    ([first] + others.first_items(254)).map(((minute, levels)) => point(minute, levels))
-  proposed.sort_by(proposal => proposal.minute)
-  proposed.dedup_by(proposal => proposal.minute)
-
-  points = make_safe(wanted, limit, proposed)
+  points = make_safe(wanted, limit, in_order([first] + others.first_items(254), colors: 3))
   played = legacy.play(image.encode(points))
   found = Audit.of(wanted, played)
   expect found.leak_minutes == 0 and found.peak <= limit

@@ -20,8 +20,6 @@ const daytime = """
   19:31 0 smooth
   """
 
-fn played_for(wanted: Design) -> Day { schedule.play(propose(wanted)) }
-
 fn worst_error(wanted: Design, played: Day) -> Int { audit.worst_miss(wanted.curves, played).error }
 
 // The keys of a 1% moon that's up for a single minute.
@@ -30,13 +28,13 @@ fn brief_moon(minute: Int) -> Text { light_keys(minute - 1, 1, 0, 10) }
 test "each moon gets three points that the day can spare" {
   set_time_limit(120s)
   moonless = design_of(9, daytime)
-  expect worst_error(moonless, played_for(moonless)) <= 100
+  expect worst_error(moonless, schedule.play(propose(moonless))) <= 100
 
   // The first one rises in the very minute when the day ends.
   peaks = List.filled_by(each(1, 2, 7), index => 1171 + index * 30)
   keys = peaks.map(minute => brief_moon(minute)).join("")
   whole = design_of(9 + 3 * peaks.size, "{daytime}\ncolor moon\n{keys}")
-  played = played_for(whole)
+  played = schedule.play(propose(whole))
   expect peaks.all(minute => played[3][minute] >= 5)
   expect worst_error(whole, played) <= 100
 }
@@ -44,7 +42,7 @@ test "each moon gets three points that the day can spare" {
 test "the day isn't given up for a moon" {
   wanted =
     design_of(4, "color blue\n7:00 0\n8:00 90\n18:00 90\n19:00 0\ncolor moon\n{brief_moon(60)}")
-  played = played_for(wanted)
+  played = schedule.play(propose(wanted))
   expect worst_error(wanted, played) == 10 and played[1].all(level => level == 0)
 }
 
@@ -52,14 +50,14 @@ test "light that doesn't fit doesn't take the rest of the day with it" {
   display = "color display\n07:00 0\n09:00 80\n18:00 80\n20:00 0"
   refugium = "color refugium\n21:00 0\n22:00 80\n05:00 80\n06:00 0"
   wanted = design_of(5, "{display}\n{refugium}")
-  played = played_for(wanted)
+  played = schedule.play(propose(wanted))
   expect audit.worst_miss([wanted.curves[0]], [played[0]]).error <= 100
   expect played[1].all(level => level == 0)
 }
 
 test "a lamp that's switched on and off comes on with three points" {
   wanted = design_of(3, "color white\n07:59 0\n08:00 100\n19:59 100\n20:00 0")
-  expect played_for(wanted)[0].any(level => level >= 500)
+  expect schedule.play(propose(wanted))[0].any(level => level >= 500)
 }
 
 test "a spare point goes to the light that's on, if it's no use to the light that's off" {

@@ -1,8 +1,8 @@
+import arrays
 import ./model { Sketch }
 import ./model_report
 import ./packer
-
-fn point(minute: Minute, levels: [Level]) -> Point { Point { minute, levels } }
+import ./schedules { point, safe_points }
 
 // This fails if the points light a dark minute, pass the limit or are too many.
 fn played_after(wanted: Design, points: [Point]) -> Day {
@@ -49,13 +49,11 @@ test "any schedule's spare points turn its light on, and keep its steady color l
 ) {
   set_time_limit(120s)
   wanted = design.parse("{sketch.text()}color glow\n00:00 0.1")
-  var drawn = ([first] + others.first_items(sketch.points / 3)).map(((minute, levels)) => {
-    point(minute, levels[..wanted.names.size].map(level => level else 0))
+  drawn = ([first] + others.first_items(sketch.points / 3)).map(((minute, levels)) => {
+    (minute, arrays.map(levels, level => level else Level(0)))
   })
 
-  drawn.sort_by(each => each.minute)
-  drawn.dedup_by(each => each.minute)
-  held = steady.keep_lit(wanted, schedule.make_safe(wanted.curves, wanted.limit, drawn))
+  held = steady.keep_lit(wanted, safe_points(wanted, drawn))
   points = with_lost_light(wanted, held, _ => true)
   played = packer.checked(wanted, points).played
 

@@ -1,0 +1,24 @@
+// Helps tests to get schedules, from the packer or from drawn points.
+
+import ./day { Level, Minute }
+import ./design { Design }
+import ./packer { Playback }
+import ./schedule { Point }
+
+// Runs the whole packer, and its checks.
+pub fn packed(wanted: Design) -> Playback { packer.checked(wanted, packer.choose_points(wanted)) }
+
+pub fn point(minute: Minute, levels: [Level]) -> Point { Point { minute, levels } }
+
+// Drawn points in order of time, with at most one in a minute, and with this many colors.
+pub fn in_order<n>(drawn: [(Minute, [Level; n])], colors: Size) -> List<Point> {
+  var points = drawn.map(((minute, levels)) => point(minute, levels[..colors]))
+  points.sort_by(each => each.minute)
+  points.dedup_by(each => each.minute)
+  points
+}
+
+// Makes drawn points keep a design's darkness and its limit.
+pub fn safe_points<n>(wanted: Design, drawn: [(Minute, [Level; n])]) -> List<Point> {
+  schedule.make_safe(wanted.curves, wanted.limit, in_order(drawn, wanted.names.size))
+}
