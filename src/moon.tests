@@ -1,12 +1,14 @@
 import ./day { Level }
 import ./design
+import ./designs { DayBudget, Daylight, Delay, FadeLength, light_keys }
+import ./schedules { error_apart_from_dimming, loses_light, packed }
 
-const daytime = "color blue\n07:00 0\n12:00 80\n20:00 0\n"
+const blue_day = "color blue\n07:00 0\n12:00 80\n20:00 0\n"
 
 fn day_of(colors: Str) -> Day { design.parse("points 9\nlimit 100\n{colors}").curves }
 
 fn moon_count(keys: Str, limit: Brightness = 1000) -> Int {
-  find_all(day_of("{daytime}color moon\n{keys}"), limit).size
+  find_all(day_of("{blue_day}color moon\n{keys}"), limit).size
 }
 
 test "a moon peaks between 1% and 10%, and within the limit" {
@@ -22,18 +24,94 @@ test "a moon rises and sets while the other colors are dark" {
 }
 
 test "a daytime color can have a moon, and keeps its day without it" {
-  wanted = day_of("{daytime}22:00 0\n23:00 6\n01:00 6\n02:00 0")
+  wanted = day_of("{blue_day}22:00 0\n23:00 6\n01:00 6\n02:00 0")
   moons = find_all(wanted, 1000)
   expect moons == [Moon { color: 0, lit: Stretch { first: 1321, last: 119 }, peak: 0 }]
-  expect day_without(wanted, moons) == day_of(daytime)
+  expect day_without(wanted, moons) == day_of(blue_day)
 }
 
 fn point(minute: Minute, blue: Level) -> Point { Point { minute, levels: [blue, 0] } }
 
 test "a moon takes at most three points, and lights any that are in its way" {
-  wanted = day_of("{daytime}color moon\n20:00 0\n00:00 8\n02:00 0")
+  wanted = day_of("{blue_day}color moon\n20:00 0\n00:00 8\n02:00 0")
   var points: List<Point> = [point(60, 0), point(420, 0), point(720, 800), point(1200, 0)]
   find_all(wanted, 1000)[0].add_to(wanted, edit points)
   expect points.map(each => (each.minute, each.levels[1]))
     == [(0, 80), (60, 40), (119, 0), (420, 0), (720, 0), (1200, 0), (1202, 0)]
+}
+
+test "a moon comes on when the day can spare three points" {
+  daytime = """
+    color blue
+    06:15 0
+    07:15 50 smooth
+    18:31 50
+    19:31 0 smooth
+    color violet
+    06:30 0
+    08:00 45 smooth
+    17:46 45
+    19:16 0 smooth
+    color white
+    07:00 0
+    08:30 75
+    17:16 75
+    18:46 0
+    """
+  night = "color moon\n20:00 0\n22:00 2 smooth\n02:00 0 smooth"
+  wanted = design.parse("points 12\nlimit 200\n{daytime}\n{night}")
+  playback = packed(wanted)
+  expect playback.played[3].any(level => level >= 10)
+  expect playback.audit.worst.error <= 100
+  for color, curve in wanted.curves {
+    expect audit.lost_stretches(curve, playback.played[color]) == []
+  }
+}
+
+type MoonLevel = Int where 10 <= it <= 100
+
+type Moonlight {
+  late: Delay,
+  rising: FadeLength,
+  peak: MoonLevel,
+  setting: FadeLength,
+  is_smooth: Bool,
+}
+
+fn Moonlight.keys(self) -> Text {
+  light_keys(1201 + @late, @rising, 0, @peak, @setting, @is_smooth)
+}
+
+// A number of points with which a day meets the moon rule's condition, so that no drawn day goes
+// untested. It starts low, since a moon is hardest to keep when the day has few to spare.
+fn enough_points(daytime: Str, at_least: DayBudget) -> Int {
+  for points in at_least..=18 by 3 {
+    moonless = design.parse("points {points}\n{daytime}")
+    played = packed(moonless).played
+    if error_apart_from_dimming(moonless, played) <= 100 and not loses_light(moonless, played) {
+      return points
+    }
+  }
+
+  panic("three colors with four times each should be within 10% by now")
+}
+
+test "any moon comes on if the day packs well without it in three fewer points" (
+  daylight: [Daylight; 3],
+  moonlight: Moonlight,
+  has_own_color: Bool,
+  is_dimmed: Bool,
+  at_least: DayBudget,
+) {
+  set_time_limit(120s)
+  var daytime = "limit {if is_dimmed { 80 } else { 300 }}\n"
+  for index, color in daylight { daytime.add("color {index}\n{color.keys()}") }
+  points = enough_points(daytime, at_least)
+
+  header = if has_own_color { "color moon\n" } else { "" }
+  whole = design.parse("points {points + 3}\n{daytime}{header}{moonlight.keys()}")
+  played = packed(whole).played
+  curve = played[played.size - 1]
+  expect (curve[1200..] + curve[..360]).any(level => level * 2 >= moonlight.peak)
+  expect error_apart_from_dimming(whole, played) <= 100
 }

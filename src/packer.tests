@@ -1,17 +1,15 @@
 import ./day { Level, Minute, percent_text }
 import ./design
-import ./designs { DayLevel, FadeLength, key_text, light_keys }
+import ./designs { DayLevel, example_text, key_text }
 import ./legacy { BadImage, Legacy }
 import ./model { Budget, Color, Key, Limit, Sketch }
 import ./model_packer { Goal, plain_error }
 import ./model_report
 import ./moon
-import ./schedules { packed }
+import ./schedules { error_apart_from_dimming, loses_light, packed }
 import ./to_model
 
-const reef_bytes: [u8] = embed "../examples/reef.txt"
-
-fn reef() -> Design { design.parse(reef_bytes.utf8_lossy()) }
+fn reef() -> Design { design.parse(example_text()) }
 
 test "on the example, the new packer beats the older one, keeps the dark and keeps the moon" {
   new = packed(reef())
@@ -228,230 +226,4 @@ test "a day that fills all 255 points is played exactly" {
   keys = List.filled_by(255, index => key_text(3 + index * 1440 / 255, index * 389 % 1001))
   wanted = design.parse("points 255\nlimit 100\ncolor a\n{keys.join("")}")
   expect packed(wanted).played == wanted.curves
-}
-
-test "a moon comes on when the day can spare three points" {
-  daytime = """
-    color blue
-    06:15 0
-    07:15 50 smooth
-    18:31 50
-    19:31 0 smooth
-    color violet
-    06:30 0
-    08:00 45 smooth
-    17:46 45
-    19:16 0 smooth
-    color white
-    07:00 0
-    08:30 75
-    17:16 75
-    18:46 0
-    """
-  night = "color moon\n20:00 0\n22:00 2 smooth\n02:00 0 smooth"
-  wanted = design.parse("points 12\nlimit 200\n{daytime}\n{night}")
-  playback = packed(wanted)
-  expect playback.played[3].any(level => level >= 10)
-  expect playback.audit.worst.error <= 100
-  for color, curve in wanted.curves {
-    expect audit.lost_stretches(curve, playback.played[color]) == []
-  }
-}
-
-// A daytime color is lit between 06:00 and 20:00, and a moon between 20:00 and 06:00.
-type Delay = Int where 0 <= it <= 180
-type MoonLevel = Int where 10 <= it <= 100
-type DayBudget = Int where 3 <= it <= 9
-
-type Daylight {
-  late: Delay,
-  dawn: FadeLength,
-  level: DayLevel,
-  dusk: FadeLength,
-  early: Delay,
-  is_smooth: Bool,
-}
-
-type Moonlight {
-  late: Delay,
-  rising: FadeLength,
-  peak: MoonLevel,
-  setting: FadeLength,
-  is_smooth: Bool,
-}
-
-fn Daylight.keys(self) -> Text {
-  (on, off) = (360 + @late, 1200 - @early)
-  light_keys(on, @dawn, off - on - @dawn - @dusk, @level, @dusk, @is_smooth)
-}
-
-fn Moonlight.keys(self) -> Text {
-  light_keys(1201 + @late, @rising, 0, @peak, @setting, @is_smooth)
-}
-
-fn error_apart_from_dimming(wanted: Design, played: Day) -> Level {
-  audit.worst_miss(target.dimmed_day(wanted.curves, wanted.limit), played).error
-}
-
-fn loses_light(wanted: Design, played: Day) -> Bool {
-  for color, curve in wanted.curves {
-    if not audit.lost_stretches(curve, played[color]).is_empty() { return true }
-  }
-
-  false
-}
-
-// A number of points with which a day meets the moon rule's condition, so that no drawn day goes
-// untested. It starts low, since a moon is hardest to keep when the day has few to spare.
-fn enough_points(daytime: Str, at_least: DayBudget) -> Int {
-  for points in at_least..=18 by 3 {
-    moonless = design.parse("points {points}\n{daytime}")
-    played = packed(moonless).played
-    if error_apart_from_dimming(moonless, played) <= 100 and not loses_light(moonless, played) {
-      return points
-    }
-  }
-
-  panic("three colors with four times each should be within 10% by now")
-}
-
-test "any moon comes on if the day packs well without it in three fewer points" (
-  daylight: [Daylight; 3],
-  moonlight: Moonlight,
-  has_own_color: Bool,
-  is_dimmed: Bool,
-  at_least: DayBudget,
-) {
-  set_time_limit(120s)
-  var daytime = "limit {if is_dimmed { 80 } else { 300 }}\n"
-  for index, color in daylight { daytime.add("color {index}\n{color.keys()}") }
-  points = enough_points(daytime, at_least)
-
-  header = if has_own_color { "color moon\n" } else { "" }
-  whole = design.parse("points {points + 3}\n{daytime}{header}{moonlight.keys()}")
-  played = packed(whole).played
-  curve = played[played.size - 1]
-  expect (curve[1200..] + curve[..360]).any(level => level * 2 >= moonlight.peak)
-  expect error_apart_from_dimming(whole, played) <= 100
-}
-
-test "a steady night light of 0.2% doesn't swing" {
-  blue = "color blue\n08:00 0\n14:00 80 smooth\n20:00 0 smooth"
-  wanted = design.parse("points {each(3, 5)}\nlimit 300\n{blue}\ncolor night\n00:00 0.2")
-  expect packed(wanted).played[1].all(level => level == 2)
-}
-
-type Faint = Int where 1 <= it <= 20
-
-// With no room under the limit, a color that overshoots its curve competes with the steady ones.
-test "any steady colors are played at just their levels, beside any day" (
-  daylight: [Daylight; 2],
-  faint: Faint,
-  other: Level,
-  points: DayBudget,
-  has_room: Bool,
-) {
-  set_time_limit(120s)
-  var colors = ""
-  for index, color in daylight { colors.add("color day {index}\n{color.keys()}") }
-  for index, level in [Level(faint), other] {
-    colors.add("color steady {index}\n{key_text(0, level)}")
-  }
-
-  roomy = design.parse("points {points}\nlimit 500\n{colors}")
-  wanted = if has_room { roomy } else { Design { ..roomy, limit: audit.peak(roomy.curves) } }
-  expect packed(wanted).played[2..] == wanted.curves[2..]
-}
-
-test "a steady glow stays on while the example is over its limit" {
-  text = reef_bytes.utf8_lossy().replace("limit 250", "limit 200")
-  wanted = design.parse("{text}\ncolor glow\n00:00 0.5")
-  played = packed(wanted).played
-  expect played[5].min() == 4 and played[5].max() == 5
-  expect error_apart_from_dimming(wanted, played) <= 40
-}
-
-// Dimming puts a glow of 0.1% out for part of the day, so that's a case of its own.
-type Glow = faintest | faint(Faint) | bright(DayLevel)
-
-fn Glow.level(self) -> Level {
-  match self {
-    :faintest => 1
-    :faint(level) => level
-    :bright(level) => level
-  }
-}
-
-type LimitPercent = Int where 0 <= it < 100
-
-test "any steady colors stay lit and within their levels, under any limit" (
-  daylight: [Daylight; 2],
-  glows: [Glow; 2],
-  flash_at: Minute?,
-  points: Budget,
-  percent: LimitPercent,
-) {
-  set_time_limit(120s)
-  var colors = ""
-  for index, glow in glows {
-    colors.add("color steady {index}\n{key_text(0, glow.level())}")
-  }
-
-  for index, color in daylight { colors.add("color day {index}\n{color.keys()}") }
-  if flash_at is some(start) { colors.add("color flash\n{light_keys(start, 1, 0, 900)}") }
-
-  roomy = design.parse("points {points}\nlimit 500\n{colors}")
-  wanted = Design { ..roomy, limit: audit.peak(roomy.curves) * percent / 100 }
-  dimmed = to_model.dimmed_curves(wanted)
-  played = packed(wanted).played
-  for color, glow in glows {
-    lowest = dimmed[color].min() else panic("a day has minutes")
-    for minute, level in played[color] {
-      expect lowest <= level <= glow.level() and (level > 0 or dimmed[color][minute] == 0)
-    }
-  }
-}
-
-test "a glow may go out with the dimmed design, so that a day which fits is exact" {
-  colors = "color blue\n08:00 0\n08:01 90\n17:00 90\n17:01 0\ncolor glow\n00:00 0.1"
-  wanted = design.parse("points 4\nlimit 80\n{colors}")
-  played = packed(wanted).played
-  expect error_apart_from_dimming(wanted, played) == 0 and played[1][720] == 0
-}
-
-type Hold = Int where 1 <= it <= 200
-type Trace = Int where 1 <= it <= 2
-
-// Faint light that's switched on for a while, at any time of day.
-type Glimmer { start: Minute, hold: Hold, level: Trace }
-
-fn Glimmer.keys(self) -> Text { light_keys(@start, 1, @hold, @level) }
-
-test "no light that the limit allows stays off while three points go unused, however faint" (
-  daylight: Daylight,
-  glimmers: [Glimmer; 2],
-  glow: Glow?,
-  short_by: Budget,
-  percent: LimitPercent?,
-) {
-  set_time_limit(120s)
-  var colors = "color day\n{Daylight { ..daylight, is_smooth: true }.keys()}"
-  for index, glimmer in glimmers { colors.add("color {index}\n{glimmer.keys()}") }
-  if glow is some(light) { colors.add("color steady\n{key_text(0, light.level())}") }
-
-  roomy = design.parse("points 255\nlimit 500\n{colors}")
-  limited = Design { ..roomy, limit: audit.peak(roomy.curves) * (percent else 100) / 100 }
-
-  // A curved day leaves the most points over when it's a few short of being exact.
-  points = max(choose_points(limited).size - short_by, 1)
-  wanted = Design { ..limited, points }
-  chosen = choose_points(wanted)
-  (dimmed, played) = (to_model.dimmed_curves(wanted), checked(wanted, chosen).played)
-  for color, curve in to_model.curves(wanted.curves) {
-    for stretch in model_report.stretches(curve) {
-      expect points - chosen.size < 3
-        or stretch.any(minute => played[color][minute] > 0)
-        or stretch.all(minute => dimmed[color][minute] == 0)
-    }
-  }
 }

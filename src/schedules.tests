@@ -1,9 +1,11 @@
-// Helps tests to get schedules, from the packer or from drawn points.
+// Helps tests to get schedules, from the packer or from drawn points, and to judge them.
 
-import ./day { Level, Minute }
+import ./audit
+import ./day { Day, Level, Minute }
 import ./design { Design }
 import ./packer { Playback }
 import ./schedule { Point }
+import ./target
 
 // Runs the whole packer, and its checks.
 pub fn packed(wanted: Design) -> Playback { packer.checked(wanted, packer.choose_points(wanted)) }
@@ -21,4 +23,16 @@ pub fn in_order<n>(drawn: [(Minute, [Level; n])], colors: Size) -> List<Point> {
 // Makes drawn points keep a design's darkness and its limit.
 pub fn safe_points<n>(wanted: Design, drawn: [(Minute, [Level; n])]) -> List<Point> {
   schedule.make_safe(wanted.curves, wanted.limit, in_order(drawn, wanted.names.size))
+}
+
+pub fn error_apart_from_dimming(wanted: Design, played: Day) -> Level {
+  audit.worst_miss(target.dimmed_day(wanted.curves, wanted.limit), played).error
+}
+
+pub fn loses_light(wanted: Design, played: Day) -> Bool {
+  for color, curve in wanted.curves {
+    if not audit.lost_stretches(curve, played[color]).is_empty() { return true }
+  }
+
+  false
 }

@@ -1,8 +1,10 @@
 import arrays
-import ./model { Sketch }
+import ./designs { Daylight, Glow, LimitPercent, key_text, light_keys }
+import ./model { Budget, Sketch }
 import ./model_report
 import ./packer
 import ./schedules { point, safe_points }
+import ./to_model
 
 // This fails if the points light a dark minute, pass the limit or are too many.
 fn played_after(wanted: Design, points: [Point]) -> Day {
@@ -41,6 +43,18 @@ test "light comes on even if the steady colors need all of the limit on either s
   expect played[3][720] == 1 and played[0][720] == 0 and played[0].sum() == 1439
 }
 
+// No light that the limit allows stays off while three points go unused.
+fn expect_spare_points_used(wanted: Design, points: [Point]) {
+  (dimmed, played) = (to_model.dimmed_curves(wanted), packer.checked(wanted, points).played)
+  for color, curve in to_model.curves(wanted.curves) {
+    for stretch in model_report.stretches(curve) {
+      expect wanted.points - points.size < 3
+        or stretch.any(minute => played[color][minute] > 0)
+        or stretch.all(minute => dimmed[color][minute] == 0)
+    }
+  }
+}
+
 // The search seldom leaves bright light off with points to spare, so these schedules are drawn.
 test "any schedule's spare points turn its light on, and keep its steady color lit" (
   sketch: Sketch,
@@ -55,18 +69,38 @@ test "any schedule's spare points turn its light on, and keep its steady color l
 
   held = steady.keep_lit(wanted, safe_points(wanted, drawn))
   points = with_lost_light(wanted, held, _ => true)
-  played = packer.checked(wanted, points).played
+  expect_spare_points_used(wanted, points)
 
-  curves = sketch.curves() + [List.filled(1440, 1)]
-  dimmed = model_report.dimmed(curves, sketch.limit)
-  for color, curve in curves {
-    for stretch in model_report.stretches(curve) {
-      expect sketch.points - points.size < 3
-        or stretch.any(minute => played[color][minute] > 0)
-        or stretch.all(minute => dimmed[color][minute] == 0)
-    }
-  }
-
-  glow = curves.size - 1
+  (dimmed, played) = (to_model.dimmed_curves(wanted), packer.checked(wanted, points).played)
+  glow = played.size - 1
   for minute, level in played[glow] { expect dimmed[glow][minute] <= level <= 1 }
+}
+
+type Hold = Int where 1 <= it <= 200
+type Trace = Int where 1 <= it <= 2
+
+// Faint light that's switched on for a while, at any time of day.
+type Glimmer { start: Minute, hold: Hold, level: Trace }
+
+fn Glimmer.keys(self) -> Text { light_keys(@start, 1, @hold, @level) }
+
+test "no light that the limit allows stays off while three points go unused, however faint" (
+  daylight: Daylight,
+  glimmers: [Glimmer; 2],
+  glow: Glow?,
+  short_by: Budget,
+  percent: LimitPercent?,
+) {
+  set_time_limit(120s)
+  var colors = "color day\n{Daylight { ..daylight, is_smooth: true }.keys()}"
+  for index, glimmer in glimmers { colors.add("color {index}\n{glimmer.keys()}") }
+  if glow is some(light) { colors.add("color steady\n{key_text(0, light.level())}") }
+
+  roomy = design.parse("points 255\nlimit 500\n{colors}")
+  limited = Design { ..roomy, limit: audit.peak(roomy.curves) * (percent else 100) / 100 }
+
+  // A curved day leaves the most points over when it's a few short of being exact.
+  points = max(packer.choose_points(limited).size - short_by, 1)
+  wanted = Design { ..limited, points }
+  expect_spare_points_used(wanted, packer.choose_points(wanted))
 }
