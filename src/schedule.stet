@@ -20,6 +20,11 @@ pub fn previous_index(index: Size, count: Size) -> Size {
 // The levels that points in order of time play in one minute.
 pub fn point_at(points: [Point], minute: Minute) -> Point {
   index = previous_index(points.partition_point(point => point.minute <= minute), points.size)
+  point_in_fade(points, index, minute)
+}
+
+// The levels that are played in a minute of the fade that starts at points[index].
+pub fn point_in_fade(points: [Point], index: Size, minute: Minute) -> Point {
   from = points[index]
   to = points[next_index(index, points.size)]
   span = span_between(from.minute, to.minute)

@@ -149,13 +149,13 @@ fn with_patches(design: Design, dimmed: Day, points: [Point], patches: [Patch]) 
 
   if not is_patched { return none }
   schedule.without_idle_points(
-    minutes.keys().sorted().map(minute => point_at(levels, dimmed, design.limit, minute))
+    minutes.keys().sorted().map(minute => point_within_limit(levels, dimmed, design.limit, minute))
   )
 }
 
 // To make room under the limit, colors are lowered to the dimmed design. None is ever raised, which
 // could light its darkness.
-fn point_at(levels: Day, dimmed: Day, limit: Brightness, minute: Minute) -> Point {
+fn point_within_limit(levels: Day, dimmed: Day, limit: Brightness, minute: Minute) -> Point {
   is_over = audit.combined(levels, minute) > limit
   Point {
     minute,

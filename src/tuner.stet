@@ -104,7 +104,8 @@ fn Tuner.add_point(edit self) -> Bool {
     if @span(index) == 1 or worst[index].error == 0.0 { continue }
 
     unsplit = copy @points
-    @points.insert(index + 1, @point_in_fade(index, max(worst[index].elapsed, 1)))
+    minute = after(@points[index].minute, max(worst[index].elapsed, 1))
+    @points.insert(index + 1, schedule.point_in_fade(@points, index, minute))
     for near in [index + 1, index, next_index(index + 1, @points.size)] { @tune_point(near) }
 
     // The cost can also fall because a neighbor moved, or just by being added up in another order.
@@ -113,16 +114,6 @@ fn Tuner.add_point(edit self) -> Bool {
   }
 
   false
-}
-
-fn Tuner.point_in_fade(self, index: Size, elapsed: Int) -> Point {
-  from = @points[index]
-  to = @points[next_index(index, @points.size)]
-  levels = List.filled_by(from.levels.size, color => {
-    fade(from.levels[color], to.levels[color], @span(index), elapsed)
-  })
-
-  Point { minute: after(from.minute, elapsed), levels }
 }
 
 fn Tuner.tune_point(edit self, index: Size) {
