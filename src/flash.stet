@@ -2,19 +2,20 @@
 // it gives up a whole day for one bright minute. Its points are therefore compared with those for
 // the calm design, which has its flashes dark, and the calm ones are used if they're better.
 
-import ./audit { Stretch }
-import ./day { Curve, Day, Level, PointCount, day_minutes }
+import ./day { Day, Level, PointCount, day_minutes }
 import ./design { Design }
+import ./light { Light, design_without, lights_in, lost_though_allowed, points_per_light }
 import ./schedule { Point }
 import ./search { max_error }
-import ./spare { Light, Patch }
+import ./spare { Patch }
 import ./target
 
 const max_flash_minutes = 15
 const max_dim_peak = 100
 
-fn is_flash(lit: Stretch, wanted: Curve) -> Bool {
-  lit.minutes().size <= max_flash_minutes and lit.highest_in(wanted) > max_dim_peak
+fn is_flash(light: Light, written: Day) -> Bool {
+  light.lit.minutes().size <= max_flash_minutes
+    and light.lit.highest_in(written[light.color]) > max_dim_peak
 }
 
 // A design, with its light sorted into flashes and the rest.
@@ -99,12 +100,12 @@ fn Storm.mended_within(self, points: [Point], allowed: Harm) -> List<Point> {
 // Packs the design again, with the flashes that these points play, and with points set aside for
 // the other light that they leave off. Returns none if there's no such light, or too much.
 fn Storm.pack_with_room_for_lost_light(self, points: [Point]) -> List<Point>? {
-  lost = spare.lost_light(@design, @dimmed, points)
-  dropped = lost.filter(light => is_flash(light.lit, @design.curves[light.color]))
+  lost = lost_though_allowed(@design.curves, @dimmed, schedule.play(points))
+  dropped = lost.filter(light => is_flash(light, @design.curves))
   if dropped.size == lost.size { return none }
 
-  budget = try PointCount.of(@design.points - spare.points_per_light * (lost.size - dropped.size))
-  pack(Design { ..without(@design, dropped), points: budget })
+  budget = try PointCount.of(@design.points - points_per_light * (lost.size - dropped.size))
+  pack(Design { ..design_without(@design, dropped), points: budget })
 }
 
 // The calm design's schedule after `finish`, unless these points do no more harm than it allows.
@@ -119,7 +120,7 @@ fn Storm.calm_if_better(
   harm = @harm_of(stormy, @dimmed)
   if harm.worst_error <= max_error and not harm.is_warned.has(true) { return none }
 
-  calm_design = without(@design, @flashes)
+  calm_design = design_without(@design, @flashes)
   packed = @calm_points.take() else pack(calm_design)
   points = finish(calm_design, packed)
   @calm_points = packed
@@ -137,26 +138,14 @@ fn pack(design: Design) -> List<Point> { search.finish(design, search.propose(de
 
 fn mend(design: Design, points: [Point]) -> List<Point> { search.mend(design, points, _ => true) }
 
-fn without(design: Design, flashes: [Light]) -> Design {
-  var curves = copy design.curves
-  for flash in flashes {
-    for minute in flash.lit.minutes() { curves[flash.color][minute] = 0 }
-  }
-
-  Design { ..design, curves }
-}
-
 fn Storm.of(design: Design) -> Storm {
   var flashes = List<Light>(), others = List<Light>(), is_flashing = List.filled(day_minutes, false)
-  for color, curve in design.curves {
-    for lit in audit.lit_stretches(curve) {
-      light = Light { color, lit }
-      if is_flash(lit, curve) {
-        flashes.push(light)
-        for minute in lit.minutes() { is_flashing[minute] = true }
-      } else {
-        others.push(light)
-      }
+  for light in lights_in(design.curves) {
+    if is_flash(light, design.curves) {
+      flashes.push(light)
+      for minute in light.lit.minutes() { is_flashing[minute] = true }
+    } else {
+      others.push(light)
     }
   }
 
@@ -208,7 +197,7 @@ fn Storm.with_lent_points(
   var best = calm.points, kept = 0, too_many = flashes.size
   while kept + 1 < too_many {
     count = min(2 * kept + 1, (kept + too_many) / 2)
-    stormy = without(@design, flashes[count..])
+    stormy = design_without(@design, flashes[count..])
     points = finish(stormy, pack(stormy))
     played = schedule.play(points)
     are_kept = not flashes[..count].any(flash => flash.falls_short(@dimmed, played))

@@ -1,3 +1,4 @@
+import ./audit
 import ./day { Level, Minute }
 import ./design { Design }
 import ./designs { FadeLength, light_keys }
@@ -139,7 +140,7 @@ test "spare points pass over a flash that would cost too much" {
   bolts = "{light_keys(510, 1, 0, 900)}{light_keys(1260, 1, 0, 700)}"
   wanted = design.parse("points 10\nlimit 300\n{blue.replace("60", "61.7")}color white\n{bolts}")
   storm = Storm.of(wanted)
-  var points = pack(without(wanted, storm.flashes))
+  var points = pack(design_without(wanted, storm.flashes))
 
   // The first flash would split the dawn, which would then round down differently.
   exact = storm.harm_of(points, storm.dimmed)

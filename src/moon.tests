@@ -1,6 +1,8 @@
-import ./day { Level }
+import ./audit { Stretch }
+import ./day { Level, Minute }
 import ./design
-import ./designs { DayBudget, Daylight, Delay, FadeLength, light_keys }
+import ./designs { DayBudget, Daylight, Delay, FadeLength, design_of, light_keys }
+import ./light { design_without }
 import ./schedules { error_apart_from_dimming, loses_light, packed }
 
 const blue_day = "color blue\n07:00 0\n12:00 80\n20:00 0\n"
@@ -24,10 +26,11 @@ test "a moon rises and sets while the other colors are dark" {
 }
 
 test "a daytime color can have a moon, and keeps its day without it" {
-  wanted = day_of("{blue_day}22:00 0\n23:00 6\n01:00 6\n02:00 0")
-  moons = find_all(wanted, 1000)
-  expect moons == [Moon { color: 0, lit: Stretch { first: 1321, last: 119 }, peak: 0 }]
-  expect day_without(wanted, moons) == day_of(blue_day)
+  wanted = design_of(9, "{blue_day}22:00 0\n23:00 6\n01:00 6\n02:00 0")
+  moons = find_all(wanted.curves, 1000)
+  expect moons == [Light { color: 0, lit: Stretch { first: 1321, last: 119 } }]
+  expect moons[0].peak_in(wanted.curves) == 0
+  expect design_without(wanted, moons).curves == day_of(blue_day)
 }
 
 fn point(minute: Minute, blue: Level) -> Point { Point { minute, levels: [blue, 0] } }
@@ -35,7 +38,7 @@ fn point(minute: Minute, blue: Level) -> Point { Point { minute, levels: [blue, 
 test "a moon takes at most three points, and lights any that are in its way" {
   wanted = day_of("{blue_day}color moon\n20:00 0\n00:00 8\n02:00 0")
   var points: List<Point> = [point(60, 0), point(420, 0), point(720, 800), point(1200, 0)]
-  find_all(wanted, 1000)[0].add_to(wanted, edit points)
+  add(find_all(wanted, 1000)[0], wanted, edit points)
   expect points.map(each => (each.minute, each.levels[1]))
     == [(0, 80), (60, 40), (119, 0), (420, 0), (720, 0), (1200, 0), (1202, 0)]
 }

@@ -3,6 +3,7 @@
 import ./audit
 import ./day { Day, Level, Minute }
 import ./design { Design }
+import ./light { lost_lights }
 import ./packer { Playback }
 import ./schedule { Point }
 import ./target
@@ -30,9 +31,5 @@ pub fn error_apart_from_dimming(wanted: Design, played: Day) -> Level {
 }
 
 pub fn loses_light(wanted: Design, played: Day) -> Bool {
-  for color, curve in wanted.curves {
-    if not audit.lost_stretches(curve, played[color]).is_empty() { return true }
-  }
-
-  false
+  not lost_lights(wanted.curves, played).is_empty()
 }

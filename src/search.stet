@@ -2,9 +2,10 @@
 // loses one, it's run again on the rest of the day with three points set aside for that moon.
 
 import ./audit
-import ./day { Brightness, Day, Level, PointCount }
+import ./day { Level, PointCount }
 import ./design { Design }
-import ./moon { Moon, points_per_moon }
+import ./light { Light, design_without, lost_lights, points_per_light }
+import ./moon
 import ./route
 import ./schedule { Point }
 import ./spare
@@ -22,23 +23,23 @@ const max_combined_moons = 5
 type Attempt {
   points: List<Point>,
   worst_error: Level,  // apart from dimming
-  lost_stretches: Int,
-  missed_moons: List<Moon>,
+  lost_count: Int,     // of the lights as written, so even one that the limit puts out
+  missed_moons: List<Light>,
 }
 
 // Returns at most the design's number of points, in order of time.
 pub fn propose(design: Design) -> List<Point> {
-  plain = fit(design.curves, design.limit, design.points)
+  plain = fit(design)
   moons = moon.find_all(design.curves, design.limit)
   if moons.is_empty() { return plain }
 
   var best = Attempt.of(design, moons, plain)
   for chosen in choices(moons, best.missed_moons) {
     if best.keeps_every_moon() { break }
-    budget = PointCount.of(design.points - points_per_moon * chosen.size) else continue
+    budget = PointCount.of(design.points - points_per_light * chosen.size) else continue
 
-    var points = fit(moon.day_without(design.curves, chosen), design.limit, budget)
-    for each in chosen { each.add_to(design.curves, edit points) }
+    var points = fit(Design { ..design_without(design, chosen), points: budget })
+    for each in chosen { moon.add(each, design.curves, edit points) }
 
     attempt = Attempt.of(design, moons, points)
     if attempt.beats(best) { best = attempt }
@@ -84,21 +85,20 @@ pub fn keeping_owed_moons(
   pack: fn(Design) -> List<Point>,
 ) -> List<List<Point>> {
   moons = moon.find_all(design.curves, design.limit)
-  budget = PointCount.of(design.points - points_per_moon) else return []
+  budget = PointCount.of(design.points - points_per_light) else return []
   if moons.size > max_combined_moons { return [] }
 
   // If a moon is owed, `propose` has found at least this much. Asking saves packing for each one.
   found = Attempt.of(design, moons, usual)
   if not (found.keeps_every_moon() or found.plays_everything()) { return [] }
 
-  var owed = List<Moon>(), attempts: List<Attempt> = [Attempt.of(design, moons, other)]
+  var owed = List<Light>(), attempts: List<Attempt> = [Attempt.of(design, moons, other)]
   for each in moons {
-    curves = moon.day_without(design.curves, [each])
-    rest = Design { names: copy design.names, curves, points: budget, limit: design.limit }
+    rest = Design { ..design_without(design, [each]), points: budget }
     var points = pack(rest)
     if not Attempt.of(rest, [], points).plays_everything() { continue }
 
-    each.add_to(design.curves, edit points)
+    moon.add(each, design.curves, edit points)
     owed.push(each)
     attempts.push(Attempt.of(design, moons, points))
   }
@@ -109,37 +109,32 @@ pub fn keeping_owed_moons(
     .map(attempt => attempt.points)
 }
 
-fn fit(wanted: Day, limit: Brightness, budget: PointCount) -> List<Point> {
-  aims = Target.of(wanted, limit)
+fn fit(design: Design) -> List<Point> {
+  aims = Target.of(design.curves, design.limit)
 
   // The closer route isn't always the closer one after tuning.
-  tuned = route.choose(aims, budget).map(points => tuner.tune(aims, points, budget))
+  tuned = route.choose(aims, design.points).map(points => tuner.tune(aims, points, design.points))
   tuned.min_by(points => tuner.worst_error(aims, points)) else panic("there's always a route")
 }
 
 // Which moons to set points aside for, likeliest first.
-fn choices(moons: [Moon], missed: [Moon]) -> List<List<Moon>> {
+fn choices(moons: [Light], missed: [Light]) -> List<List<Light>> {
   missed_first = missed + moons.filter(each => not missed.has(each))
   combined = if moons.size <= max_combined_moons { missed_first[..] } else { missed_first[..1] }
-  var found: List<List<Moon>> = [[]]
+  var found: List<List<Light>> = [[]]
   for each in combined { found.append(found.map(chosen => chosen + [each])) }
   found.push_unique(missed)
   found.push_unique(missed_first)
   found.filter(chosen => not chosen.is_empty())
 }
 
-fn Attempt.of(design: Design, moons: [Moon], take points: List<Point>) -> Attempt {
+fn Attempt.of(design: Design, moons: [Light], take points: List<Point>) -> Attempt {
   played = schedule.play(points)
-  var lost_stretches = 0
-  for color, curve in design.curves {
-    lost_stretches += audit.lost_stretches(curve, played[color]).size
-  }
-
   Attempt {
     points,
     worst_error: audit.worst_miss(target.dimmed_day(design.curves, design.limit), played).error,
-    lost_stretches,
-    missed_moons: moons.filter(each => not each.is_kept(design.curves, played)),
+    lost_count: lost_lights(design.curves, played).size,
+    missed_moons: moons.filter(each => each.falls_short(design.curves, played)),
   }
 }
 
@@ -147,7 +142,7 @@ fn Attempt.is_close(self) -> Bool { @worst_error <= max_error }
 
 fn Attempt.keeps_every_moon(self) -> Bool { @is_close() and @missed_moons.is_empty() }
 
-fn Attempt.plays_everything(self) -> Bool { @is_close() and @lost_stretches == 0 }
+fn Attempt.plays_everything(self) -> Bool { @is_close() and @lost_count == 0 }
 
 fn Attempt.beats(self, other: Attempt) -> Bool {
   @is_close() and (not other.is_close() or @faults() < other.faults())
@@ -155,5 +150,5 @@ fn Attempt.beats(self, other: Attempt) -> Bool {
 
 // Gravest first.
 fn Attempt.faults(self) -> (Bool, Int, Int, Int) {
-  (not @missed_moons.is_empty(), @lost_stretches, @missed_moons.size, @worst_error)
+  (not @missed_moons.is_empty(), @lost_count, @missed_moons.size, @worst_error)
 }

@@ -1,4 +1,4 @@
-import ./day { Minute, percent_text }
+import ./day { Day, Minute, percent_text }
 import ./designs { DayLevel, FadeLength, design_of, light_keys }
 
 // More points always follow it more closely, so it leaves none over for a moon.

@@ -4,24 +4,15 @@
 import ./audit { Stretch }
 import ./day { Brightness, Day, Level, Minute, after }
 import ./design { Design }
+import ./light { Light, lost_though_allowed, points_per_light }
 import ./schedule { Point }
 import ./steady
 import ./target { Target }
 import ./tuner
 
-// One where it comes on, one at its peak and one where it goes off.
-pub const points_per_light = 3
-
-// A stretch of one color's light.
-pub data Light { color: Size, lit: Stretch }
-
-pub fn Light.falls_short(self, dimmed: Day, played: Day) -> Bool {
-  @lit.falls_short(dimmed[@color], played[@color])
-}
-
 pub fn most_missed_first(design: Design, lights: [Light]) -> List<Light> {
-  aims = Target.of(design.curves, design.limit).colors
-  costs = lights.map(light => (tuner.cost_of_losing(aims[light.color], light.lit), light))
+  aims = Target.of(design.curves, design.limit)
+  costs = lights.map(light => (tuner.cost_of_losing(aims, light), light))
   costs.sorted_by(((cost, _)) => -cost).map(((_, light)) => light)
 }
 
@@ -34,7 +25,7 @@ pub fn with_lost_light(
   if design.points - points.size < points_per_light { return points }
 
   dimmed = target.dimmed_day(design.curves, design.limit)
-  lost = lost_light(design, dimmed, points)
+  lost = lost_though_allowed(design.curves, dimmed, schedule.play(points))
   if lost.is_empty() { return points }
 
   missed = most_missed_first(design, lost)
@@ -48,21 +39,8 @@ pub fn with_lost_light(
   )
   tries.min_by(tried => {
     played = schedule.play(tried)
-    missed.map(light => light.lit.highest_in(played[light.color]) == 0)
+    missed.map(light => light.is_off_in(played))
   }) else panic("there are two")
-}
-
-// The light that stays off, though the limit allows it.
-pub fn lost_light(design: Design, dimmed: Day, points: [Point]) -> List<Light> {
-  played = schedule.play(points)
-  var lost = List<Light>()
-  for color, curve in design.curves {
-    for lit in audit.lost_stretches(curve, played[color]) {
-      if lit.highest_in(dimmed[color]) > 0 { lost.push(Light { color, lit }) }
-    }
-  }
-
-  lost
 }
 
 fn fully_patched(
@@ -74,13 +52,14 @@ fn fully_patched(
 ) -> List<Point> {
   var points = copy unpatched
   loop {
-    lost = lost_light(design, dimmed, points).size
+    lost = lost_though_allowed(design.curves, dimmed, schedule.play(points)).size
 
     // Making room for a light can put a steady color out, and holding that can cost the light
     // again.
     points = patched(design, dimmed, points, patches, lit => {
       held = steady.keep_lit(design, lit)
-      if lost_light(design, dimmed, held).size < lost and is_allowed(held) { held } else { none }
+      still_lost = lost_though_allowed(design.curves, dimmed, schedule.play(held)).size
+      if still_lost < lost and is_allowed(held) { held } else { none }
     }) else return points
   }
 }
@@ -89,7 +68,7 @@ fn fully_patched(
 pub type Patch { light: Light, on: Stretch, tops: List<Minute>, level: Level }
 
 pub fn Patch.peaked(light: Light, dimmed: Day) -> Patch {
-  peak = light.lit.peak_in(dimmed[light.color])
+  peak = light.peak_in(dimmed)
   Patch { light, on: light.lit, tops: [peak], level: dimmed[light.color][peak] }
 }
 
@@ -136,7 +115,7 @@ fn with_patches(design: Design, dimmed: Day, points: [Point], patches: [Patch]) 
   var minutes = Set.of(points.map(point => point.minute))
   for patch in patches {
     color = patch.light.color
-    if patch.level == 0 or patch.light.lit.highest_in(levels[color]) > 0 { continue }
+    if patch.level == 0 or not patch.light.is_off_in(levels) { continue }
 
     needed = patch.tops + [after(patch.on.first, -1), after(patch.on.last, 1)]
     if minutes.size + needed.count(minute => not minutes.has(minute)) > design.points { continue }

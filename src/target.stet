@@ -33,6 +33,9 @@ pub fn Target.of(wanted: Day, limit: Brightness) -> Target {
   Target { colors, limit }
 }
 
+// The dimmed design that it was made from.
+pub fn Target.levels(self) -> Day { @colors.map(aims => aims.map(aim => aim.level)) }
+
 // The design, with its colors dimmed in each minute where they add up to more than the limit.
 pub fn dimmed_day(wanted: Day, limit: Brightness) -> Day {
   claim result.size == wanted.size and every minute in 0..day_minutes {

@@ -1,8 +1,8 @@
 // Improves a route by small moves. A route's points sit on the curves, so its fades all cut the
 // inside of each bend. Letting the points leave the curves spreads the error to both sides.
 
-import ./audit { Stretch }
 import ./day { Level, Minute, PointCount, Span, after, fade, full_level, span_between }
+import ./light { Light, lost_lights }
 import ./schedule { Point, next_index, previous_index }
 import ./target { Aim, Target }
 
@@ -58,11 +58,16 @@ fn Tuner.settle(edit self) {
 // adds all three to the costliest. Returns false if they don't fit in the budget, or don't gain.
 fn Tuner.light_lost_stretch(edit self, budget: PointCount) -> Bool {
   var points = @points.sorted_by(point => point.minute)
-  lost = costliest_lost(@target, points) else return false
+
+  // Tuning only aims for the dimmed design, so the light that it misses is that design's.
+  dimmed = @target.levels()
+  all_lost = lost_lights(dimmed, schedule.play(points))
+  lost = all_lost.max_by(light => cost_of_losing(@target, light)) else return false
+  peak = lost.peak_in(dimmed)
 
   // A lone point plays the same wherever it is, so it can be one of the three.
-  if points.size == 1 { points[0].minute = lost.peak }
-  minutes = [lost.peak, after(lost.lit.first, -1), after(lost.lit.last, 1)]
+  if points.size == 1 { points[0].minute = peak }
+  minutes = [peak, after(lost.lit.first, -1), after(lost.lit.last, 1)]
   for minute in minutes { schedule.split_at(edit points, minute) }
   if points.size > budget { return false }
 
@@ -75,25 +80,10 @@ fn Tuner.light_lost_stretch(edit self, budget: PointCount) -> Bool {
   false
 }
 
-// A stretch of the target's light that never comes on.
-type Lost { color: Size, lit: Stretch, peak: Minute, cost: F64 }
-
-fn costliest_lost(target: Target, points: [Point]) -> Lost? {
-  played = schedule.play(points)
-  var found = List<Lost>()
-  for color, aims in target.colors {
-    curve = aims.map(aim => aim.level)
-    for lit in audit.lost_stretches(curve, played[color]) {
-      found.push(Lost { color, lit, peak: lit.peak_in(curve), cost: cost_of_losing(aims, lit) })
-    }
-  }
-
-  found.max_by(lost => lost.cost)
-}
-
-// How much a stretch of one color's light is missed if it stays off.
-pub fn cost_of_losing(aims: [Aim], lit: Stretch) -> F64 {
-  lit.minutes().sum(minute => aims[minute].error_of(0).powi(error_power))
+// How much a light is missed if it stays off.
+pub fn cost_of_losing(target: Target, light: Light) -> F64 {
+  aims = target.colors[light.color]
+  light.lit.minutes().sum(minute => aims[minute].error_of(0).powi(error_power))
 }
 
 // Splits the worst fade that gains from it, at its worst minute. Returns false if none gains.
