@@ -5,6 +5,7 @@
 import ./day { Day, Level, PointCount, day_minutes }
 import ./design { Design }
 import ./light { Light, design_without, lights_in, lost_though_allowed, points_per_light }
+import ./moon
 import ./schedule { Point }
 import ./search { max_error }
 import ./spare { Patch }
@@ -45,7 +46,7 @@ pub fn propose(design: Design) -> List<Point> {
   // A moon that's owed comes with a worst error of at most 10%, which a dropped flash would pass.
   // If no schedule keeps both rules, the moon's comes first.
   tamed(design, (storm, usual, calmer) => {
-    moonlit = search.keeping_owed_moons(design, usual, calmer.points, rest => {
+    moonlit = moon.keeping_owed_moons(design, usual, calmer.points, rest => {
       tamed(rest, (_, _, calmer_rest) => calmer_rest.points)
     })
 
@@ -134,7 +135,9 @@ fn Baseline.allowed(self) -> Harm {
   Harm { ..@harm, worst_error: max(@harm.worst_error, max_error) }
 }
 
-fn pack(design: Design) -> List<Point> { search.finish(design, search.propose(design)) }
+fn pack(design: Design) -> List<Point> {
+  search.finish(design, moon.refit_for_moons(design, search.fit(design)))
+}
 
 fn mend(design: Design, points: [Point]) -> List<Point> { search.mend(design, points, _ => true) }
 

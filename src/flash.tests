@@ -5,8 +5,7 @@ import ./designs { FadeLength, light_keys }
 import ./model_report { highest, low_peak_warning, stretches }
 import ./packer
 import ./schedule { Point }
-import ./schedules { packed }
-import ./search
+import ./schedules { fitted, packed }
 import ./to_model
 
 // NOTES.md's rule for flashes, by the model. It calls none of the program's code.
@@ -68,7 +67,7 @@ fn expect_day_kept(wanted: Design) {
   }
 
   // What the search finds is only overruled if it breaks the rule.
-  usual = search.propose(wanted)
+  usual = fitted(wanted)
   if calm.outcome(wanted, usual).is_as_good_as(without) { expect points == usual }
 }
 

@@ -3,7 +3,7 @@ import ./day { Level, Minute }
 import ./design
 import ./designs { DayBudget, Daylight, Delay, FadeLength, design_of, light_keys }
 import ./light { design_without }
-import ./schedules { error_apart_from_dimming, loses_light, packed }
+import ./schedules { error_apart_from_dimming, fitted, loses_light, packed, worst_error }
 
 const blue_day = "color blue\n07:00 0\n12:00 80\n20:00 0\n"
 
@@ -117,4 +117,47 @@ test "any moon comes on if the day packs well without it in three fewer points" 
   curve = played[played.size - 1]
   expect (curve[1200..] + curve[..360]).any(level => level * 2 >= moonlight.peak)
   expect error_apart_from_dimming(whole, played) <= 100
+}
+
+// More points always follow it more closely, so it leaves none over for a moon.
+const curved_day = """
+  color blue
+  06:09 0
+  08:34 95
+  14:58 95
+  17:31 0
+  color white
+  07:33 0
+  10:28 37.9
+  15:29 37.9
+  18:08 0 smooth
+  color violet
+  06:56 0
+  07:48 76 smooth
+  19:00 76
+  19:31 0 smooth
+  """
+
+// The keys of a 1% moon that's up for a single minute.
+fn brief_moon(minute: Int) -> Text { light_keys(minute - 1, 1, 0, 10) }
+
+test "each moon gets three points that the day can spare" {
+  set_time_limit(120s)
+  moonless = design_of(9, curved_day)
+  expect worst_error(moonless, schedule.play(fitted(moonless))) <= 100
+
+  // The first one rises in the very minute when the day ends.
+  peaks = List.filled_by(each(1, 2, 7), index => 1171 + index * 30)
+  keys = peaks.map(minute => brief_moon(minute)).join("")
+  whole = design_of(9 + 3 * peaks.size, "{curved_day}\ncolor moon\n{keys}")
+  played = schedule.play(fitted(whole))
+  expect peaks.all(minute => played[3][minute] >= 5)
+  expect worst_error(whole, played) <= 100
+}
+
+test "the day isn't given up for a moon" {
+  wanted =
+    design_of(4, "color blue\n7:00 0\n8:00 90\n18:00 90\n19:00 0\ncolor moon\n{brief_moon(60)}")
+  played = schedule.play(fitted(wanted))
+  expect worst_error(wanted, played) == 10 and played[1].all(level => level == 0)
 }

@@ -6,7 +6,7 @@ import ./model { Budget, Color, Key, Limit, Sketch }
 import ./model_packer { Goal, plain_error }
 import ./model_report
 import ./moon
-import ./schedules { error_apart_from_dimming, loses_light, packed }
+import ./schedules { error_apart_from_dimming, fitted, loses_light, packed }
 import ./to_model
 
 fn reef() -> Design { design.parse(example_text()) }
@@ -135,7 +135,7 @@ fn has_flash(sketch: Sketch) -> Bool {
 
 fn expect_close(sketch: Sketch, wanted: Design, saved: Day) {
   // A flash may be dropped afterwards, whatever its error. flash.tests says when.
-  played = if has_flash(sketch) { schedule.play(search.propose(wanted)) } else { saved }
+  played = if has_flash(sketch) { schedule.play(fitted(wanted)) } else { saved }
 
   // The search may be an eighth and 1% worse than the plain packer, by the steps that its tolerance
   // takes and its rounding.

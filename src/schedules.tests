@@ -4,12 +4,17 @@ import ./audit
 import ./day { Day, Level, Minute }
 import ./design { Design }
 import ./light { lost_lights }
+import ./moon
 import ./packer { Playback }
 import ./schedule { Point }
+import ./search
 import ./target
 
 // Runs the whole packer, and its checks.
 pub fn packed(wanted: Design) -> Playback { packer.checked(wanted, packer.choose_points(wanted)) }
+
+// Runs only the search's first two stages, so nothing is made safe, dropped or mended.
+pub fn fitted(wanted: Design) -> List<Point> { moon.refit_for_moons(wanted, search.fit(wanted)) }
 
 pub fn point(minute: Minute, levels: [Level]) -> Point { Point { minute, levels } }
 
@@ -32,4 +37,8 @@ pub fn error_apart_from_dimming(wanted: Design, played: Day) -> Level {
 
 pub fn loses_light(wanted: Design, played: Day) -> Bool {
   not lost_lights(wanted.curves, played).is_empty()
+}
+
+pub fn worst_error(wanted: Design, played: Day) -> Int {
+  audit.worst_miss(wanted.curves, played).error
 }

@@ -1,69 +1,26 @@
-import ./day { Day, Minute, percent_text }
+import ./audit
+import ./day { Level, Minute, percent_text }
 import ./designs { DayLevel, FadeLength, design_of, light_keys }
-
-// More points always follow it more closely, so it leaves none over for a moon.
-const daytime = """
-  color blue
-  06:09 0
-  08:34 95
-  14:58 95
-  17:31 0
-  color white
-  07:33 0
-  10:28 37.9
-  15:29 37.9
-  18:08 0 smooth
-  color violet
-  06:56 0
-  07:48 76 smooth
-  19:00 76
-  19:31 0 smooth
-  """
-
-fn worst_error(wanted: Design, played: Day) -> Int { audit.worst_miss(wanted.curves, played).error }
-
-// The keys of a 1% moon that's up for a single minute.
-fn brief_moon(minute: Int) -> Text { light_keys(minute - 1, 1, 0, 10) }
-
-test "each moon gets three points that the day can spare" {
-  set_time_limit(120s)
-  moonless = design_of(9, daytime)
-  expect worst_error(moonless, schedule.play(propose(moonless))) <= 100
-
-  // The first one rises in the very minute when the day ends.
-  peaks = List.filled_by(each(1, 2, 7), index => 1171 + index * 30)
-  keys = peaks.map(minute => brief_moon(minute)).join("")
-  whole = design_of(9 + 3 * peaks.size, "{daytime}\ncolor moon\n{keys}")
-  played = schedule.play(propose(whole))
-  expect peaks.all(minute => played[3][minute] >= 5)
-  expect worst_error(whole, played) <= 100
-}
-
-test "the day isn't given up for a moon" {
-  wanted =
-    design_of(4, "color blue\n7:00 0\n8:00 90\n18:00 90\n19:00 0\ncolor moon\n{brief_moon(60)}")
-  played = schedule.play(propose(wanted))
-  expect worst_error(wanted, played) == 10 and played[1].all(level => level == 0)
-}
+import ./schedules { fitted, worst_error }
 
 test "light that doesn't fit doesn't take the rest of the day with it" {
   display = "color display\n07:00 0\n09:00 80\n18:00 80\n20:00 0"
   refugium = "color refugium\n21:00 0\n22:00 80\n05:00 80\n06:00 0"
   wanted = design_of(5, "{display}\n{refugium}")
-  played = schedule.play(propose(wanted))
+  played = schedule.play(fitted(wanted))
   expect audit.worst_miss([wanted.curves[0]], [played[0]]).error <= 100
   expect played[1].all(level => level == 0)
 }
 
 test "a lamp that's switched on and off comes on with three points" {
   wanted = design_of(3, "color white\n07:59 0\n08:00 100\n19:59 100\n20:00 0")
-  expect schedule.play(propose(wanted))[0].any(level => level >= 500)
+  expect schedule.play(fitted(wanted))[0].any(level => level >= 500)
 }
 
 test "a spare point goes to the light that's on, if it's no use to the light that's off" {
   main = "color main\n02:00 0\n03:00 80\n08:00 80\n10:00 0"
   evening = "color evening\n16:00 0\n18:00 50\n21:00 50\n00:00 0"
-  expect propose(design_of(4, "{main}\n{evening}")).all(point => 120 <= point.minute <= 600)
+  expect fitted(design_of(4, "{main}\n{evening}")).all(point => 120 <= point.minute <= 600)
 }
 
 // Keepers often run several colors at full power, so that's a case of its own. None is as dim as a
@@ -90,7 +47,7 @@ test "any day has some of its light, and none stays off while three points go un
   budget: Scarce,
 ) {
   set_time_limit(120s)
-  points = propose(design_of(budget, colors_of(lamps)))
+  points = fitted(design_of(budget, colors_of(lamps)))
   peaks = schedule.play(points).map(curve => curve.max() else panic("a day has minutes"))
   expect [0, 1, 2].any(index => peaks[index] * 2 >= lamps[index].level())
   expect not peaks.has(0) or budget - points.size < 3
@@ -100,7 +57,7 @@ type Few = Int where 2 <= it <= 6
 
 test "any schedule needs each of its points" (lamps: [Lamp; 2], budget: Few) {
   set_time_limit(120s)
-  points = propose(design_of(budget, colors_of(lamps)))
+  points = fitted(design_of(budget, colors_of(lamps)))
   for point in points {
     others = points.filter(other => other != point)
     expect others.is_empty() or schedule.play(others) != schedule.play(points)
