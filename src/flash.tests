@@ -53,8 +53,8 @@ fn Outcome.is_as_good_as(self, calm: Outcome) -> Bool {
 
 fn expect_day_kept(wanted: Design) {
   calm = Calm.of(wanted)
-  without = calm.outcome(calm.design, packer.choose_points(calm.design))
-  points = packer.choose_points(wanted)
+  without = calm.outcome(calm.design, search.choose_points(calm.design))
+  points = search.choose_points(wanted)
   outcome = calm.outcome(wanted, points)
   expect outcome.is_as_good_as(without)
 
@@ -139,7 +139,7 @@ test "spare points pass over a flash that would cost too much" {
   bolts = "{light_keys(510, 1, 0, 900)}{light_keys(1260, 1, 0, 700)}"
   wanted = design.parse("points 10\nlimit 300\n{blue.replace("60", "61.7")}color white\n{bolts}")
   storm = Storm.of(wanted)
-  var points = pack(design_without(wanted, storm.flashes))
+  var points = search.draft(design_without(wanted, storm.flashes))
 
   // The first flash would split the dawn, which would then round down differently.
   exact = storm.harm_of(points, storm.dimmed)

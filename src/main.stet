@@ -12,6 +12,7 @@ import ./packer
 import ./ramp
 import ./report
 import ./schedule
+import ./search
 
 // Whether this is the design in the file that the DESIGN argument names.
 spec fn is_keepers_design(wanted: design.Design) -> Bool {
@@ -34,7 +35,7 @@ claim before io.save(_, bytes) {
 // Whether this is the playback of the points that were chosen from the design alone, so that no
 // option can change it.
 spec fn is_full(wanted: design.Design, full: packer.Playback) -> Bool {
-  any packer.choose_points(searched) returned chosen {
+  any search.choose_points(searched) returned chosen {
     searched == wanted and any packer.checked(packed, points) returned playback {
       packed == wanted and points == chosen and identical(playback, full)
     }
@@ -43,7 +44,7 @@ spec fn is_full(wanted: design.Design, full: packer.Playback) -> Bool {
 
 // Whether these are the weeks that the options ask for, made from the points that were chosen.
 spec fn is_ramp(options: Options, wanted: design.Design, weeks: [ramp.Week]) -> Bool {
-  any packer.choose_points(_) returned chosen {
+  any search.choose_points(_) returned chosen {
     any ramp.checked_weeks(packed, points, shares, floor) returned made {
       packed == wanted
         and points == chosen
@@ -346,7 +347,7 @@ fn save_schedules(options: Options, full: [u8], weeks: [ramp.Week]) {
 
 fn run(options: Options) {
   wanted = read_design(options)
-  points = packer.choose_points(wanted)
+  points = search.choose_points(wanted)
   (older, newer, weeks) = (
     packer.older(wanted),
     packer.checked(wanted, points),
@@ -376,7 +377,7 @@ fn main() -> u8 {
   // A run has one command line, one design and one search, so the rules above mean the same ones.
   claim cli.read.calls.size <= 1
     and io.read_text.calls.size <= 1
-    and packer.choose_points.calls.size <= 1
+    and search.choose_points.calls.size <= 1
 
   // A run that was given a design only reports success if it saved and printed.
   claim if result == 0 {

@@ -1,15 +1,12 @@
-// The new packer. A search proposes points, and the controller's own reader has the last word.
+// Makes both packers' images and plays them back. search.stet chooses the new packer's points, but
+// the controller's own reader has the last word.
 
 import ./audit { Audit }
 import ./day { Day, day_minutes }
 import ./design { Design }
-import ./flash
 import ./image
 import ./legacy
 import ./schedule { Point }
-import ./search
-import ./steady
-import ./target
 
 // An image, and what the controller's reader makes of it.
 pub data Playback { image: List<u8>, played: Day, audit: Audit }
@@ -32,16 +29,6 @@ spec fn is_audited(design: Design, playback: Playback) -> Bool {
 
 // The reader didn't play what the packer planned. That's a bug in one of them.
 pub data FailedCheck { reason: Text }
-
-pub fn choose_points(design: Design) -> List<Point> {
-  claim schedule.is_safe(design.curves, design.limit, result)
-  claim steady.is_held(design, result)
-  claim if schedule.play(result) returns played {
-    steady.stays_lit(design, target.dimmed_day(design.curves, design.limit), played)
-  }
-
-  steady.keep_lit(design, search.finish(design, flash.propose(design)))
-}
 
 // Encodes the points, plays the whole day back, and fails unless every minute keeps the rules.
 pub fn checked(design: Design, points: [Point]) -> Playback {

@@ -11,9 +11,9 @@ import ./search
 import ./target
 
 // Runs the whole packer, and its checks.
-pub fn packed(wanted: Design) -> Playback { packer.checked(wanted, packer.choose_points(wanted)) }
+pub fn packed(wanted: Design) -> Playback { packer.checked(wanted, search.choose_points(wanted)) }
 
-// Runs only the search's first two stages, so nothing is made safe, dropped or mended.
+// Runs only the search's first two stages, so nothing is secured, dropped or mended.
 pub fn fitted(wanted: Design) -> List<Point> { moon.refit_for_moons(wanted, search.fit(wanted)) }
 
 pub fn point(minute: Minute, levels: [Level]) -> Point { Point { minute, levels } }

@@ -4,6 +4,7 @@ import ./model { Budget, Sketch }
 import ./model_report
 import ./packer
 import ./schedules { point, safe_points }
+import ./search
 import ./to_model
 
 // This fails if the points light a dark minute, pass the limit or are too many.
@@ -100,7 +101,7 @@ test "no light that the limit allows stays off while three points go unused, how
   limited = Design { ..roomy, limit: audit.peak(roomy.curves) * (percent else 100) / 100 }
 
   // A curved day leaves the most points over when it's a few short of being exact.
-  points = max(packer.choose_points(limited).size - short_by, 1)
+  points = max(search.choose_points(limited).size - short_by, 1)
   wanted = Design { ..limited, points }
-  expect_spare_points_used(wanted, packer.choose_points(wanted))
+  expect_spare_points_used(wanted, search.choose_points(wanted))
 }
