@@ -210,7 +210,22 @@ fn read_design(options: Options) -> design.Design {
   }
 }
 
-// Only an ordinary file has anything to lose, and reading a pipe or a device could wait forever.
+// What's at a path, going by its first two bytes.
+type Contents = no_ordinary_file | empty | schedule | other
+
+// `found` is the path's stat. Only an ordinary file is read, since a pipe or a device could wait
+// forever.
+fn contents_of(path: Path, found: system.Stat?) -> Contents {
+  stat = found else return :no_ordinary_file
+  if stat.kind is not :file { return :no_ordinary_file }
+
+  var start: [u8; 2] = [0, 0]
+  count = io.open(path).read_at(0, edit start)
+  if count == 0 { :empty } else if start[..count] == image.signature { :schedule } else { :other }
+}
+
+// Only an ordinary file has anything to lose. Unlike `is_schedule`, this fails for a loop of links
+// or a name that's too long.
 fn may_replace(path: Path) -> Bool {
   claim never uses files except [io.stat, io.open, io.File.read_at]
 
@@ -229,12 +244,7 @@ fn may_replace(path: Path) -> Bool {
     }
   }
 
-  stat = io.stat(path) else return true
-  if stat.kind is not :file { return true }
-
-  var start: [u8; 2] = [0, 0]
-  count = io.open(path).read_at(0, edit start)
-  count == 0 or start[..count] == image.signature
+  contents_of(path, io.stat(path)) is :no_ordinary_file | :empty | :schedule
 }
 
 // Whether this is an ordinary file, or a link to one, that begins as a schedule does.
@@ -254,12 +264,7 @@ fn is_schedule(path: Path) -> Bool {
 
   // A loop of links, or a name that's too long, leads to no file.
   found = io.stat(path) catch io.Error { reason: :invalid, .. } { none }
-  stat = found else return false
-  if stat.kind is not :file { return false }
-
-  var start: [u8; 2] = [0, 0]
-  count = io.open(path).read_at(0, edit start)
-  start[..count] == image.signature
+  contents_of(path, found) is :schedule
 }
 
 // Whether saving to either would replace the other, even if there's no such file yet.
@@ -270,15 +275,14 @@ fn is_same_place(first: Path, second: Path) -> Bool {
   io.is_within(one, other) and io.is_within(other, one)
 }
 
-fn check_file(options: Options, path: Path, refusal: Str) {
-  if io.is_same_file(options.design.path(), path) {
-    fail Failure { status: :bad_usage, message: "the schedule would overwrite the design" }
-  }
-
-  if not may_replace(path) { fail Failure { status: :bad_usage, message: refusal } }
+// Everything that can refuse a run's files, in the order in which refusals are reported.
+fn check_files(options: Options, week_count: Size) {
+  check_each_file(options, week_count)
+  check_files_differ(options, week_count)
+  if options.weeks is some(count) { check_later_weeks(options, count) }
 }
 
-fn check_files(options: Options, week_count: Size) {
+fn check_each_file(options: Options, week_count: Size) {
   check_file(
     options,
     options.schedule.path(),
@@ -296,8 +300,18 @@ fn check_files(options: Options, week_count: Size) {
     refusal = "the file for week {number} isn't a schedule, so nothing was written"
     check_file(options, options.week_path(number), refusal)
   }
+}
 
-  // If a link made two of them one file, the brighter schedule would replace the dimmer one.
+fn check_file(options: Options, path: Path, refusal: Str) {
+  if io.is_same_file(options.design.path(), path) {
+    fail Failure { status: :bad_usage, message: "the schedule would overwrite the design" }
+  }
+
+  if not may_replace(path) { fail Failure { status: :bad_usage, message: refusal } }
+}
+
+// If a link made two of a run's files one, the brighter schedule would replace the dimmer one.
+fn check_files_differ(options: Options, week_count: Size) {
   var others: List<Path> = [options.schedule.path()]
   for number in 1..=week_count {
     path = options.week_path(number)
@@ -329,7 +343,6 @@ fn check_later_weeks(options: Options, week_count: ramp.WeekCount) {
 fn save_schedules(options: Options, full: [u8], weeks: [ramp.Week]) {
   {
     check_files(options, weeks.size)
-    if options.weeks is some(count) { check_later_weeks(options, count) }
     for index, week in weeks {
       invariant io.save.calls.size == index
       invariant every done in 0..index {
