@@ -1,11 +1,11 @@
 import ./audit
 import ./day { Level, Minute }
 import ./design { Design }
-import ./designs { FadeLength, light_keys }
+import ./design_helpers { FadeLength, light_keys }
 import ./model_report { highest, low_peak_warning, stretches }
 import ./packer
 import ./schedule { Point }
-import ./schedules { fitted, packed }
+import ./schedule_helpers { fitted, packed }
 import ./to_model
 
 // NOTES.md's rule for flashes, by the model. It calls none of the program's code.

@@ -1,4 +1,4 @@
-import ./designs { design_of, light_keys }
+import ./design_helpers { design_of, light_keys }
 import ./target
 
 fn times_of(lights: [Light]) -> List<(Minute, Minute)> {

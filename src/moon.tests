@@ -1,9 +1,9 @@
 import ./audit { Stretch }
 import ./day { Level, Minute }
 import ./design
-import ./designs { DayBudget, Daylight, Delay, FadeLength, design_of, light_keys }
+import ./design_helpers { DayBudget, Daylight, Delay, FadeLength, design_of, light_keys }
 import ./light { design_without }
-import ./schedules { error_apart_from_dimming, fitted, loses_light, packed, worst_error }
+import ./schedule_helpers { error_apart_from_dimming, fitted, loses_light, packed, worst_error }
 
 const blue_day = "color blue\n07:00 0\n12:00 80\n20:00 0\n"
 

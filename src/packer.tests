@@ -1,12 +1,12 @@
 import ./day { Level, Minute, percent_text }
 import ./design
-import ./designs { DayLevel, example_text, key_text }
+import ./design_helpers { DayLevel, example_text, key_text }
 import ./legacy { BadImage, Legacy }
 import ./model { Budget, Color, Key, Limit, Sketch }
 import ./model_packer { Goal, plain_error }
 import ./model_report
 import ./moon
-import ./schedules { error_apart_from_dimming, fitted, loses_light, packed }
+import ./schedule_helpers { error_apart_from_dimming, fitted, loses_light, packed }
 import ./to_model
 
 fn reef() -> Design { design.parse(example_text()) }

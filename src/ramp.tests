@@ -1,10 +1,10 @@
 import ./day { Minute }
-import ./designs { light_keys }
+import ./design_helpers { light_keys }
 import ./legacy { Legacy }
 import ./model { Color, Key, Sketch }
 import ./model_ramp { Ramp }
 import ./model_report
-import ./schedules { safe_points }
+import ./schedule_helpers { safe_points }
 import ./to_model
 
 expect weekly_shares(50, 4) == [50, 62, 75, 87] and weekly_shares(99, 1) == [99]

@@ -1,7 +1,7 @@
 import ./day { Level, Minute }
 import ./model { Sketch }
 import ./model_report
-import ./schedules { safe_points }
+import ./schedule_helpers { safe_points }
 
 fn summary_of(wanted: Design, points: [Point]) -> Text {
   summary(wanted, points, packer.older(wanted), packer.checked(wanted, points), [])

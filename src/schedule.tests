@@ -2,7 +2,7 @@ import ./audit { Audit }
 import ./day { day_minutes }
 import ./image
 import ./legacy
-import ./schedules { in_order, point }
+import ./schedule_helpers { in_order, point }
 
 // A curve that's lit from `on` until just before `off`.
 fn lit_between(on: Minute, off: Minute) -> Curve {

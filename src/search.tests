@@ -1,7 +1,7 @@
 import ./audit
 import ./day { Level, Minute, percent_text }
-import ./designs { DayLevel, FadeLength, design_of, light_keys }
-import ./schedules { fitted, worst_error }
+import ./design_helpers { DayLevel, FadeLength, design_of, light_keys }
+import ./schedule_helpers { fitted, worst_error }
 
 test "light that doesn't fit doesn't take the rest of the day with it" {
   display = "color display\n07:00 0\n09:00 80\n18:00 80\n20:00 0"

@@ -1,9 +1,9 @@
 import arrays
-import ./designs { Daylight, Glow, LimitPercent, key_text, light_keys }
+import ./design_helpers { Daylight, Glow, LimitPercent, key_text, light_keys }
 import ./model { Budget, Sketch }
 import ./model_report
 import ./packer
-import ./schedules { point, safe_points }
+import ./schedule_helpers { point, safe_points }
 import ./search
 import ./to_model
 

@@ -1,8 +1,8 @@
 import ./day { Minute }
-import ./designs { DayBudget, Daylight, Faint, Glow, LimitPercent }
-import ./designs { example_text, key_text, light_keys }
+import ./design_helpers { DayBudget, Daylight, Faint, Glow, LimitPercent }
+import ./design_helpers { example_text, key_text, light_keys }
 import ./model { Budget }
-import ./schedules { error_apart_from_dimming, packed }
+import ./schedule_helpers { error_apart_from_dimming, packed }
 import ./to_model
 
 test "a steady night light of 0.2% doesn't swing" {

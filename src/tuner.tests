@@ -1,6 +1,6 @@
 import ./audit { Audit }
 import ./design { Design }
-import ./designs { design_of }
+import ./design_helpers { design_of }
 import ./packer
 import ./route
 
