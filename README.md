@@ -220,13 +220,20 @@ midnight and the order of the weeks rest on that last check. That a schedule pas
 - legacy/ has the older C packer and reader, and reef.h there describes the schedule's bytes.
   src/legacy.stet calls them in a sandbox.
 - src/design.stet reads a design, and src/target.stet works out what to aim for.
-- src/route.stet chooses the points, src/tuner.stet improves them, and src/schedule.stet makes them
-  safe. src/search.stet runs the first two, and runs them again for a moon that src/moon.stet finds.
-  src/steady.stet puts steady colors at their levels, src/spare.stet gives spare points to light that's
-  off, and src/flash.stet drops the flashes that cost too much.
+- src/search.stet chooses the points. It begins with a list of its stages, and why they're in that order.
+  src/route.stet and src/tuner.stet fit the points, src/moon.stet keeps the moons, src/steady.stet holds
+  the steady colors, src/schedule.stet keeps the darkness and the limit, src/flash.stet drops the flashes
+  that cost too much, and src/spare.stet gives spare points to light that's off. src/light.stet has the
+  type that they share for a stretch of one color's light.
 - src/packer.stet checks the result through the reader, with src/audit.stet, and src/report.stet
   words it. src/ramp.stet makes the weeks, and has each checked in the same way.
 - package.stet lets the program edit any file, since no narrower limit covers names beside SCHEDULE in
   any folder. Only src/main.stet may use files, and its claims say which it saves.
+- A module's tests are beside it. src/main.tests and the src/main_*.tests files run the whole command, with
+  a file for each subject. The other tests share src/design_helpers.tests, src/schedule_helpers.tests and
+  src/to_model.tests.
 - The four src/model*.tests files are the plain model and the plain packer. They call none of the
   program's code.
+
+To check a change, run `stet prove --thorough` and then `stet test --thorough --scripts`. NOTES.md has the
+rules that it has to keep.

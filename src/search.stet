@@ -35,8 +35,8 @@ pub fn choose_points(design: Design) -> List<Point> {
 
   proposed = propose(design, minds_owed_moons: true)
 
-  // Stage 7. `propose` has already secured its points and kept them lit, but that isn't proved. The
-  // claims above rest on these two calls alone, so they hold whatever the other stages do.
+  // Stage 7. Stages 3 and 5 made these calls too, but nothing is proved of what came after them.
+  // Making them again, last of all, lets the claims above hold whatever the other stages do.
   steady.keep_lit(design, secure(design, proposed))
 }
 
@@ -75,7 +75,8 @@ fn secure(design: Design, take points: List<Point>) -> List<Point> {
 }
 
 // Stage 5. Spare points are only spent in a way that `is_allowed`, and points that need no mending
-// are left as they are.
+// are left as they are. Turning a light on can put a steady color out, so spare.stet calls
+// `steady.keep_lit` again for each change that it tries.
 pub fn mend(design: Design, points: [Point], is_allowed: fn([Point]) -> Bool) -> List<Point> {
   held = steady.keep_lit(design, points)
   spare.with_lost_light(design, held, lit => {
