@@ -1,4 +1,3 @@
-import arrays
 import ./design_helpers { Daylight, Glow, LimitPercent, key_text, light_keys }
 import ./model { Budget, Sketch }
 import ./model_report
@@ -65,7 +64,9 @@ test "any schedule's spare points turn its light on, and keep its steady color l
   set_time_limit(120s)
   wanted = design.parse("{sketch.text()}color glow\n00:00 0.1")
   drawn = ([first] + others.first_items(sketch.points / 3)).map(((minute, levels)) => {
-    (minute, arrays.map(levels, level => level else Level(0)))
+    var stored: [Level; 4] = [0; 4]
+    for color, level in levels { stored[color] = level else 0 }
+    (minute, stored)
   })
 
   held = steady.keep_lit(wanted, safe_points(wanted, drawn))
